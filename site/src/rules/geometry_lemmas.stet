@@ -1,0 +1,93 @@
+part of geometry
+
+proof fn square_is_bounded(number: Int, bound: Int) {
+  require -bound <= number <= bound
+  claim 0 <= number * number <= bound * bound
+}
+
+// Gaps are in order, as the fractions that they stand for are.
+pub proof fn is_transitive(a: Gap, b: Gap, c: Gap) {
+  require a.is_less(b) and not c.is_less(b)
+  claim a.is_less(c)
+}
+
+// The spot that's `part / whole` of the way along the segment is this far from the point, once the
+// distance has been multiplied by `whole` and squared.
+spec fn scaled_distance(point: Point, segment: Segment, part: Int, whole: Int) -> Int {
+  across = whole * (point.x - segment.from.x) - part * (segment.to.x - segment.from.x)
+  down = whole * (point.y - segment.from.y) - part * (segment.to.y - segment.from.y)
+  across * across + down * down
+}
+
+// The panel's claims all measure with `gap`, so this lemma and the next show that it's the true
+// distance. No spot on the segment is nearer than it says.
+pub proof fn nothing_is_nearer(point: Point, segment: Segment, part: Int, whole: Int) {
+  require 0 <= part <= whole
+
+  spec found = gap(point, segment)
+  claim found.top * whole * whole <= scaled_distance(point, segment, part, whole) * found.bottom
+
+  (run, rise) = (segment.to.x - segment.from.x, segment.to.y - segment.from.y)
+  (across, down) = (point.x - segment.from.x, point.y - segment.from.y)
+  length_squared = run * run + rise * rise
+  along = across * run + down * rise
+  distance = scaled_distance(point, segment, part, whole)
+  if along <= 0 {
+    past_the_start(across, down, run, rise, part, whole)
+  } else if along >= length_squared {
+    past_the_start(across - run, down - rise, -run, -rise, whole - part, whole)
+  } else {
+    beside(across, down, run, rise, part, whole)
+  }
+}
+
+proof fn past_the_start(x: Int, y: Int, run: Int, rise: Int, part: Int, whole: Int) {
+  require 0 <= part <= whole and x * run + y * rise <= 0
+
+  spec across = whole * x - part * run
+  spec down = whole * y - part * rise
+  claim (x * x + y * y) * whole * whole <= across * across + down * down
+
+  mul_nonnegative(part, whole)
+  mul_nonnegative(part * whole, -(x * run + y * rise))
+  prove (part * run) * (part * run) >= 0
+  prove (part * rise) * (part * rise) >= 0
+}
+
+proof fn beside(x: Int, y: Int, run: Int, rise: Int, part: Int, whole: Int) {
+  spec across = whole * x - part * run
+  spec down = whole * y - part * rise
+  spec aside = x * rise - y * run
+  claim aside * aside * whole * whole <= (across * across + down * down) * (run * run + rise * rise)
+
+  along = across * run + down * rise
+  prove (across * across + down * down) * (run * run + rise * rise)
+    == aside * aside * whole * whole + along * along
+}
+
+// Some spot on the segment is exactly as near as `gap` says.
+pub proof fn something_is_as_near(point: Point, segment: Segment) {
+  spec found = gap(point, segment)
+  spec run = segment.to.x - segment.from.x
+  spec rise = segment.to.y - segment.from.y
+  spec across = point.x - segment.from.x
+  spec down = point.y - segment.from.y
+  spec part = (across * run + down * rise).clamp(0, found.bottom)
+  claim found.top * found.bottom == scaled_distance(point, segment, part, found.bottom)
+
+  if 0 < across * run + down * rise < run * run + rise * rise {
+    aside = across * rise - down * run
+    prove found.bottom == run * run + rise * rise and found.top == aside * aside
+    prove part == across * run + down * rise
+    at_the_foot(across, down, run, rise, part, found.bottom)
+  }
+}
+
+proof fn at_the_foot(x: Int, y: Int, run: Int, rise: Int, part: Int, whole: Int) {
+  require part == x * run + y * rise and whole == run * run + rise * rise
+
+  spec across = whole * x - part * run
+  spec down = whole * y - part * rise
+  spec aside = x * rise - y * run
+  claim aside * aside * whole == across * across + down * down
+}

@@ -1,0 +1,137 @@
+// The rule of the panel: every cell takes the color of its nearest guide, and a tie goes to the
+// guide that was drawn earlier.
+import ./geometry { Cell, Point, Segment, cell_count, gap, is_transitive, middle_of }
+import ./paper { Paper }
+
+// All that one stroke lays down, which needn't be in one piece.
+pub data Guide { paper: Paper, segments: List<Segment> } where segments.size > 0
+
+// Says which guide a cell's fringe grows from, and which of its segments.
+pub data Source { guide: Size, segment: Segment }
+
+pub type Panel { pub readonly guides: List<Guide> = [], pub readonly sources: List<Source> = [] }
+  // From the first guide on, each cell has just one source, so none is bare or covered twice.
+  claim @sources.size == if @guides.is_empty() { 0 } else { cell_count }
+  claim every cell, source in @sources { is_nearest(@guides, middle_of(cell), source) }
+
+// The source is part of its guide, no part of any guide is nearer, and all of every earlier guide
+// is farther.
+spec fn is_nearest(guides: [Guide], point: Point, source: Source) -> Bool {
+  own = gap(point, source.segment)
+  source.guide < guides.size
+    and guides[source.guide].segments.has(source.segment)
+    and every index, guide in guides {
+      every segment in guide.segments {
+        if index < source.guide {
+          own.is_less(gap(point, segment))
+        } else {
+          not gap(point, segment).is_less(own)
+        }
+      }
+    }
+}
+
+pub fn Panel.new() -> Panel {
+  claim result.guides.is_empty()
+
+  Panel {}
+}
+
+pub fn Panel.lay(edit self, take guide: Guide) {
+  claim @guides == old @guides + [old guide]
+
+  // A new guide only takes cells for itself, and never disturbs the rest of the work.
+  claim every cell, source in old @sources {
+    @sources[cell] == source or @sources[cell].guide == old @guides.size
+  }
+
+  @guides.push(guide)
+  var sources = List<Source>()
+  for cell in 0..cell_count {
+    invariant sources.size == cell
+    invariant every done, source in sources { is_nearest(@guides, middle_of(done), source) }
+
+    invariant every done, source in sources {
+      @sources.get(done) == source or source.guide == @guides.size - 1
+    }
+
+    sources.push(contest(@guides, middle_of(cell), @sources.get(cell)))
+  }
+
+  @sources = sources
+}
+
+// Decides between the last of the guides and `holder`, which is the nearest of those before it.
+fn contest(guides: [Guide], point: Point, holder: Source?) -> Source {
+  require guides.size > 0
+  proved require match holder {
+    some(source) => is_nearest(guides[..guides.size - 1], point, source)
+    none => guides.size == 1
+  }
+
+  claim is_nearest(guides, point, result)
+  claim holder == result or result.guide == guides.size - 1
+
+  last = guides.size - 1
+  rival = Source { guide: last, segment: closest(guides[last], point) }
+  held = holder else return rival
+  (rival_gap, held_gap) = (gap(point, rival.segment), gap(point, held.segment))
+  if rival_gap.is_less(held_gap) {
+    prove every guide in guides[..last] {
+      every segment in guide.segments { rival_gap.is_less(gap(point, segment)) }
+    } by {
+      is_transitive(rival_gap, held_gap, gap(point, segment))
+    }
+
+    return rival
+  }
+
+  prove every segment in guides[last].segments { not gap(point, segment).is_less(held_gap) } by {
+    if gap(point, segment).is_less(held_gap) {
+      is_transitive(gap(point, segment), held_gap, rival_gap)
+    }
+  }
+
+  held
+}
+
+// Makes the panel have just these guides. The work on those that it has already is kept, unless one
+// of them has to go.
+pub fn Panel.set_guides(edit self, guides: [Guide]) {
+  claim @guides == guides
+
+  if @guides.size > guides.size or @guides != guides[..@guides.size] { self = Panel() }
+  for index in @guides.size..guides.size { @lay(guides[index]) }
+}
+
+fn closest(guide: Guide, point: Point) -> Segment {
+  claim guide.segments.has(result)
+  claim every segment in guide.segments { not gap(point, segment).is_less(gap(point, result)) }
+
+  var best = guide.segments[0], least = gap(point, best)
+  for index, segment in guide.segments {
+    invariant guide.segments.has(best) and least == gap(point, best)
+    invariant every passed in guide.segments[..index] { not gap(point, passed).is_less(least) }
+
+    candidate = gap(point, segment)
+    if candidate.is_less(least) {
+      prove every passed in guide.segments[..index] { candidate.is_less(gap(point, passed)) } by {
+        is_transitive(candidate, least, gap(point, passed))
+      }
+
+      best = segment
+      least = candidate
+    }
+  }
+
+  best
+}
+
+// A cell has no paper only while the panel has no guides.
+pub fn Panel.paper_at(self, cell: Cell) -> Paper? {
+  claim (result is none) == @guides.is_empty()
+  claim if not @guides.is_empty() { result == @guides[@sources[cell].guide].paper }
+
+  source = try @sources.get(cell)
+  @guides[source.guide].paper
+}
