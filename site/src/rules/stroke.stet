@@ -1,0 +1,57 @@
+// What the player draws, and the guide that it becomes once it has been repeated round the panel.
+import math { tau }
+import ./geometry { Point, Segment, steps_across }
+import ./panel { Guide }
+import ./paper { Paper }
+import ./vector { Vector, center, position_of, xy }
+
+pub const most_points = 120
+
+// The ways to repeat a stroke, as if it were cut from folded paper.
+pub table Fold | label: Str         | turns: Int | is_mirrored: Bool {
+  single       | "No repeat"        | 1          | false
+  mirror       | "Mirror"           | 1          | true
+  cross        | "Mirror both ways" | 2          | true
+  three        | "Three turns"      | 3          | false
+  five         | "Five turns"       | 5          | false
+  six          | "Six turns"        | 6          | false
+  eight        | "Eight turns"      | 8          | false
+}
+
+pub data Stroke { paper: Paper, fold: Fold, points: List<Point> }
+  where 1 <= points.size <= most_points and points.all(is_on_panel)
+
+fn is_on_panel(point: Point) -> Bool {
+  0 <= point.x <= steps_across and 0 <= point.y <= steps_across
+}
+
+// Every copy of the path, beginning with the path itself.
+pub fn Fold.copies(self, path: [Vector]) -> List<List<Vector>> {
+  var copies = List<List<Vector>>()
+  for turn in 0..@turns {
+    angle = tau * F64(turn) / F64(@turns)
+    turned = path.map(position => (position - center).turned(angle))
+    copies.push(turned.map(offset => center + offset))
+    if @is_mirrored {
+      copies.push(turned.map(offset => center + xy(-offset.x, offset.y)))
+    }
+  }
+
+  copies
+}
+
+// The copies all belong to one guide, so they share its place in the order that settles ties.
+pub fn Stroke.guide(self) -> Guide {
+  claim result.paper == @paper
+
+  paths = @fold.copies(@points.map(position_of))
+  Guide {
+    paper: @paper,
+    segments: paths.flat_map(path => joined(path.map(spot => spot.nearest_point()))),
+  }
+}
+
+fn joined(points: [Point]) -> List<Segment> {
+  if points is [only] { return [Segment { from: only, to: only }] }
+  List.filled_by(points.size - 1, index => Segment { from: points[index], to: points[index + 1] })
+}

@@ -1,0 +1,60 @@
+// A line that's still being drawn, and how it's tidied into a stroke.
+import ./paper { Paper }
+import ./stroke { Fold, Stroke, most_points }
+import ./vector { Vector }
+
+// A guide is a length of cord, which would go five times across the panel.
+pub const cord_length = 500.0
+
+// Moves shorter than this are the tremble of a hand, so a press that hardly moves is a dot.
+const shortest_move = 0.8
+
+// A tidied stroke strays this many cells from the line that was drawn.
+const usual_tolerance = 0.25
+
+pub type Trace { pub readonly path: List<Vector>, cord_left: F64 = cord_length }
+  claim @path.size > 0
+
+pub fn Trace.new(start: Vector) -> Trace { Trace { path: [start.kept_on_panel()] } }
+
+pub fn Trace.is_out_of_cord(self) -> Bool { @cord_left < shortest_move }
+
+pub fn Trace.extend(edit self, toward: Vector) {
+  end = @path[@path.size - 1]
+  move = toward.kept_on_panel() - end
+  length = min(move.length(), @cord_left)
+  if length < shortest_move { return }
+  @path.push(end + move * (length / move.length()))
+  @cord_left -= length
+}
+
+// Replaces the line with a straight one from where it began.
+pub fn Trace.pull_straight(edit self, toward: Vector) {
+  self = Trace(@path[0])
+  @extend(toward)
+}
+
+pub fn Trace.stroke(self, paper: Paper, fold: Fold) -> Stroke {
+  var tolerance = usual_tolerance
+  var corners = simplified(@path, tolerance)
+  while corners.size > most_points {
+    tolerance *= 1.5
+    corners = simplified(@path, tolerance)
+  }
+
+  Stroke { paper, fold, points: corners.map(corner => corner.nearest_point()) }
+}
+
+// Leaves out the points that hardly bend the line, by the method of Douglas and Peucker.
+fn simplified(path: [Vector], tolerance: F64) -> List<Vector> {
+  if path.size <= 2 { return path }
+  (first, last) = (path[0], path[path.size - 1])
+  var farthest = 0, greatest = tolerance
+  for index in 1..path.size - 1 {
+    distance = path[index].away_from(first, last).length()
+    if distance > greatest { (farthest, greatest) = (index, distance) }
+  }
+
+  if farthest == 0 { return [first, last] }
+  simplified(path[..farthest + 1], tolerance) + simplified(path[farthest..], tolerance)[1..]
+}

@@ -1,0 +1,59 @@
+import ./geometry { Point }
+import ./helpers { at }
+import ./vector { center, position_of, xy }
+
+fn traced(path: [Vector]) -> Trace {
+  var trace = Trace(path[0])
+  for position in path[1..] { trace.extend(position) }
+  trace
+}
+
+fn points_of(trace: Trace) -> List<Point> { trace.stroke(:red, :single).points }
+
+test "a press that only trembles is a dot" {
+  expect points_of(traced([xy(10, 20), xy(10.3, 20.2), xy(9.8, 19.9)])) == [at(20, 40)]
+}
+
+test "a straight run keeps only its ends, and a corner is kept" {
+  trace = traced([xy(0, 0), xy(10, 0.1), xy(20, 0), xy(20, 15), xy(20, 30)])
+  expect points_of(trace) == [at(0, 0), at(40, 0), at(40, 60)]
+}
+
+test "a line that doubles back keeps its far end" {
+  expect points_of(traced([xy(10, 5), xy(60, 5), xy(20, 5)]))
+    == [at(20, 10), at(120, 10), at(40, 10)]
+}
+
+test "a pointer that leaves the panel draws along its edge" {
+  expect points_of(traced([xy(-5, 10), xy(-80, 300)])) == [at(0, 20), at(0, 200)]
+}
+
+test "a line can be pulled straight" {
+  var trace = traced([xy(10, 10), xy(50, 90), xy(70, 20)])
+  trace.pull_straight(xy(80, 10))
+  expect points_of(trace) == [at(20, 20), at(160, 20)]
+}
+
+test "the cord runs out after 500 cells" {
+  trace =
+    traced([xy(0, 0), xy(90, 0), xy(0, 0), xy(90, 0), xy(0, 0), xy(90, 0), xy(0, 0), xy(0, 90)])
+  expect trace.is_out_of_cord()
+  expect trace.path.last() == xy(40, 0)
+}
+
+test "a loop stays round" {
+  circle = List.filled_by(121, step => center + xy(30, 0).turned(F64(step) * 3.0.to_radians()))
+  corners = points_of(traced(circle)).map(position_of)
+  expect 20 <= corners.size <= 40
+  expect corners.all(corner => (corner - center).length().is_near(30.0, 0.4))
+}
+
+test "the tightest scribble still makes a stroke" {
+  zigzag = List.filled_by(600, step => xy(F64(step) / 6.0, F64(step % 2)))
+  expect 2 <= points_of(traced(zigzag)).size <= most_points
+}
+
+test "any moves make a stroke" (start: (i8, i8), moves: List<(i8, i8)>) {
+  trace = traced(([start] + moves).map(((x, y)) => xy(F64(x), F64(y))))
+  expect points_of(trace)[0] == at(2 * Int(start.0).clamp(0, 100), 2 * Int(start.1).clamp(0, 100))
+}
