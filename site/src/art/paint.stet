@@ -1,0 +1,106 @@
+// Paints fringe. The pen's units are cells, from the panel's top left corner.
+import browser
+import ../rules/geometry { cell_count, cells_across }
+import ../rules/panel { Guide }
+import ../rules/vector { Vector, position_of, xy }
+import ./color { color_of }
+import ./fringe { Fringe, Tuft, distance_of, row_depth }
+import ./pen { Pen, add_circle, add_line, fill_with, noise, stroke_with }
+import ./tufts { Sheet, cuts, shades }
+
+// The light comes from above, and a little from the left.
+const toward_light = xy(-0.5, -0.86)
+const bead_spacing = 2.2
+
+var sheet: Sheet? = none
+
+fn tuft_sheet() -> Sheet {
+  made = @sheet else Sheet()
+  @sheet = made
+  made
+}
+
+pub fn paint_fringe(pen: Pen, fringe: Fringe) {
+  paint_backing(pen, fringe)
+  paint_rows(pen, fringe)
+  for guide in fringe.guides { paint_cord(pen, guide) }
+}
+
+// Each cell is first covered in its own color, so that no cardboard shows between the strands.
+fn paint_backing(pen: Pen, fringe: Fringe) {
+  var pixels = List.filled(4 * cell_count, u8(0))
+  for cell, patch in fringe.patches {
+    color = color_of(patch.paper) * 0.8
+    for index, part in [color.red, color.green, color.blue, 255.0] {
+      pixels[4 * cell + index] = u8(part.to_int_clamped(0, 255))
+    }
+  }
+
+  canvas = OffscreenCanvas(cells_across, cells_across)
+  backing = canvas.get_context("2d") else panic("a new canvas has a 2D context")
+  backing.put_image_data(ImageData(Uint8ClampedArray(pixels), cells_across), 0, 0)
+  pen.draw_image(canvas, 0, 0)
+}
+
+// The outer rows go down first, so that each row lies over the one beyond it.
+fn paint_rows(pen: Pen, fringe: Fringe) {
+  stamps = tuft_sheet()
+  frame = pen.get_transform()
+  (right, down, origin) = (xy(frame.a, frame.b), xy(frame.c, frame.d), xy(frame.e, frame.f))
+  for row in reverse fringe.rows {
+    for tuft in row {
+      heading = tuft.heading.turned((noise(tuft.cell, 1) - 0.5) * 0.12)
+      root = origin + right * tuft.root.x + down * tuft.root.y
+      across = (right * tuft.heading.y - down * tuft.heading.x) * tuft.width * 1.08
+      along = (right * heading.x + down * heading.y) * tuft.length
+      pen.set_transform(across.x, across.y, along.x, along.y, root.x, root.y)
+      light = 0.5 + 0.25 * heading.dot(toward_light) + 0.3 * (noise(tuft.cell, 2) - 0.5)
+      shade = (light * F64(shades)).to_int_clamped(0, shades - 1)
+      stamps.stamp(
+        pen,
+        tuft.paper,
+        shade,
+        (noise(tuft.cell, 3) * F64(cuts)).to_int_clamped(0, cuts - 1),
+      )
+    }
+  }
+
+  pen.set_transform(right.x, right.y, down.x, down.y, origin.x, origin.y)
+}
+
+// A guide shows as a cord that's strung with beads.
+fn paint_cord(pen: Pen, guide: Guide) {
+  color = color_of(guide.paper)
+  pen.begin_path()
+  for segment in guide.segments {
+    add_line(pen, position_of(segment.from), position_of(segment.to) + 0.001)
+  }
+
+  stroke_with(pen, color.lit(0.5).css(), 1.7)
+  stroke_with(pen, color.lit(0.85).css(), 1.2)
+
+  beads = beads_along(guide)
+  pen.begin_path()
+  for bead in beads { add_circle(pen, bead, 0.62) }
+  fill_with(pen, color.lit(1.35).css())
+  pen.begin_path()
+  for bead in beads { add_circle(pen, bead + toward_light * 0.2, 0.22) }
+  fill_with(pen, "white")
+}
+
+fn beads_along(guide: Guide) -> List<Vector> {
+  var beads = List<Vector>(), next = 0.0
+  for index, segment in guide.segments {
+    if index > 0 and guide.segments[index - 1].to != segment.from { next = 0.0 }
+    (from, to) = (position_of(segment.from), position_of(segment.to))
+    length = (to - from).length()
+    while next <= length {
+      beads.push(from + (to - from) * (next / max(length, 0.001)))
+      next += bead_spacing
+    }
+
+    next -= length
+  }
+
+  beads
+}

@@ -1,0 +1,34 @@
+// Small helpers for drawing on a canvas.
+import browser
+import math { tau }
+import ../rules/vector { Vector }
+
+pub type Pen = CanvasRenderingContext2D
+
+pub fn add_line(pen: Pen, from: Vector, to: Vector) {
+  pen.move_to(from.x, from.y)
+  pen.line_to(to.x, to.y)
+}
+
+pub fn add_circle(pen: Pen, middle: Vector, radius: F64) {
+  pen.move_to(middle.x + radius, middle.y)
+  pen.arc(middle.x, middle.y, radius, 0, tau)
+}
+
+pub fn stroke_with(pen: Pen, color: Str, width: F64) {
+  pen.stroke_style = color
+  pen.line_width = width
+  pen.line_cap = :round
+  pen.line_join = :round
+  pen.stroke()
+}
+
+pub fn fill_with(pen: Pen, color: Str) {
+  pen.fill_style = color
+  pen.fill()
+}
+
+// A number from 0 to 1 that looks random, and is always the same for the same arguments.
+pub fn noise(index: Int, salt: F64) -> F64 {
+  ((F64(index) * 12.9898 + salt * 78.233).floor_mod(tau).sin() * 43758.5453).floor_mod(1.0)
+}
