@@ -1,0 +1,77 @@
+// The player's work on one panel, and the steps that led to it.
+import extra/undo { History }
+import ./panel { Guide, Panel }
+import ./stroke { Stroke }
+
+pub const most_guides = 8
+
+// They're in the order that they were drawn.
+pub type Strokes = List<Stroke> where it.size <= most_guides
+
+pub type Bench {
+  pub readonly strokes: Strokes,
+  pub readonly panel: Panel,
+  history: History<Strokes>,
+}
+  // Whatever has been added, removed or undone, the panel is fringed from just these strokes.
+  claim is_fringed_from(@panel, @strokes)
+
+spec fn is_fringed_from(panel: Panel, strokes: [Stroke]) -> Bool {
+  panel.guides.size == strokes.size
+    and every index, stroke in strokes { panel.guides[index] == stroke.guide() }
+}
+
+pub fn Bench.new(take strokes: Strokes) -> Bench {
+  claim result.strokes == old strokes
+
+  var panel = Panel()
+  refringe(edit panel, strokes)
+  Bench { strokes, panel, history: History<Strokes>.new() }
+}
+
+fn refringe(edit panel: Panel, strokes: [Stroke]) {
+  claim is_fringed_from(panel, strokes)
+
+  var guides = List<Guide>()
+  for stroke in strokes { guides.push(stroke.guide()) }
+  panel.set_guides(guides)
+}
+
+pub fn Bench.is_full(self) -> Bool { @strokes.size == most_guides }
+pub fn Bench.can_undo(self) -> Bool { @history.can_undo() }
+pub fn Bench.can_redo(self) -> Bool { @history.can_redo() }
+
+// Does nothing if the panel has all the guides that it may.
+pub fn Bench.add(edit self, stroke: Stroke) {
+  claim @strokes == if old @is_full() { old @strokes } else { old @strokes + [stroke] }
+
+  if not @is_full() { @change_to(@strokes + [stroke]) }
+}
+
+pub fn Bench.remove(edit self, index: Size) {
+  require index < @strokes.size
+  claim @strokes == (old @strokes)[..index] + (old @strokes)[index + 1..]
+
+  @change_to(@strokes[..index] + @strokes[index + 1..])
+}
+
+pub fn Bench.clear(edit self) {
+  claim @strokes.is_empty()
+
+  if not @strokes.is_empty() { @change_to([]) }
+}
+
+pub fn Bench.undo(edit self) {
+  @history.undo(edit @strokes)
+  refringe(edit @panel, @strokes)
+}
+
+pub fn Bench.redo(edit self) {
+  @history.redo(edit @strokes)
+  refringe(edit @panel, @strokes)
+}
+
+fn Bench.change_to(edit self, take strokes: Strokes) {
+  @history.record(replace(edit @strokes, strokes))
+  refringe(edit @panel, @strokes)
+}
