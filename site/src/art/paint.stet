@@ -1,11 +1,10 @@
 // Paints fringe. The pen's units are cells, from the panel's top left corner.
 import browser
-import ../rules/geometry { cell_count, cells_across }
 import ../rules/panel { Guide }
 import ../rules/vector { Vector, position_of, xy }
 import ./color { color_of }
 import ./fringe { Fringe, Tuft, distance_of, row_depth }
-import ./pen { Pen, add_circle, add_line, fill_with, noise, stroke_with }
+import ./pen { Pen, add_circle, add_line, fill_with, noise, paint_cells, stroke_with }
 import ./tufts { Sheet, cuts, shades }
 
 // The light comes from above, and a little from the left.
@@ -23,23 +22,14 @@ fn tuft_sheet() -> Sheet {
 pub fn paint_fringe(pen: Pen, fringe: Fringe) {
   paint_backing(pen, fringe)
   paint_rows(pen, fringe)
-  for guide in fringe.guides { paint_cord(pen, guide) }
+
+  // Where cords cross, the earlier one has the cell, so it goes on top.
+  for guide in reverse fringe.guides { paint_cord(pen, guide) }
 }
 
 // Each cell is first covered in its own color, so that no cardboard shows between the strands.
 fn paint_backing(pen: Pen, fringe: Fringe) {
-  var pixels = List.filled(4 * cell_count, u8(0))
-  for cell, patch in fringe.patches {
-    color = color_of(patch.paper) * 0.8
-    for index, part in [color.red, color.green, color.blue, 255.0] {
-      pixels[4 * cell + index] = u8(part.to_int_clamped(0, 255))
-    }
-  }
-
-  canvas = OffscreenCanvas(cells_across, cells_across)
-  backing = canvas.get_context("2d") else panic("a new canvas has a 2D context")
-  backing.put_image_data(ImageData(Uint8ClampedArray(pixels), cells_across), 0, 0)
-  pen.draw_image(canvas, 0, 0)
+  paint_cells(pen, cell => fringe.patches.get(cell).map(patch => color_of(patch.paper) * 0.8))
 }
 
 // The outer rows go down first, so that each row lies over the one beyond it.

@@ -1,7 +1,9 @@
 // Small helpers for drawing on a canvas.
 import browser
 import math { tau }
+import ../rules/geometry { Cell, cell_count, cells_across }
 import ../rules/vector { Vector }
+import ./color { Color }
 
 pub type Pen = CanvasRenderingContext2D
 
@@ -26,6 +28,22 @@ pub fn stroke_with(pen: Pen, color: Str, width: F64) {
 pub fn fill_with(pen: Pen, color: Str) {
   pen.fill_style = color
   pen.fill()
+}
+
+// Fills each cell that's given a color, for a pen whose units are cells.
+pub fn paint_cells(pen: Pen, color_for: fn(Cell) -> Color?) {
+  var pixels = List.filled(4 * cell_count, u8(0))
+  for cell in 0..cell_count {
+    color = color_for(cell) else continue
+    for index, part in [color.red, color.green, color.blue, 255.0] {
+      pixels[4 * cell + index] = u8(part.to_int_clamped(0, 255))
+    }
+  }
+
+  canvas = OffscreenCanvas(cells_across, cells_across)
+  small = canvas.get_context("2d") else panic("a new canvas has a 2D context")
+  small.put_image_data(ImageData(Uint8ClampedArray(pixels), cells_across), 0, 0)
+  pen.draw_image(canvas, 0, 0)
 }
 
 // A number from 0 to 1 that looks random, and is always the same for the same arguments.

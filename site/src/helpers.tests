@@ -1,0 +1,60 @@
+// What the page tests have in common. Positions are in cells.
+import test_tabs { BrowserTab, css, open_tab, wait }
+import ./art/color { Color, color_of }
+import ./designs/design { Number, numbered }
+import ./rules/paper { Paper }
+
+pub fn board() -> Text { css(".drawing") }
+
+pub fn open_workshop(address: Str = "/") -> BrowserTab {
+  tab = open_tab(address)
+  tab.set_frame_rate(4)
+  wait(300ms)
+  tab
+}
+
+// Presses at the first position and drags through the rest, without letting go.
+pub fn drag(tab: BrowserTab, path: [(F64, F64)]) {
+  tab.point_at(board(), path[0].0, path[0].1)
+  tab.pointer_down()
+  for (x, y) in path[1..] { tab.point_at(board(), x, y) }
+}
+
+pub fn draw(tab: BrowserTab, paper: Paper, path: [(F64, F64)]) {
+  tab.click(paper.label)
+  drag(tab, path)
+  tab.pointer_up()
+}
+
+pub fn cells_shown(tab: BrowserTab) -> Text { tab.texts(css(".cells")).join("") }
+
+// What the scoreboard should say for a panel with this paper in each column and row.
+pub fn cells_for(number: Number, paper_in: fn(Int, Int) -> Paper) -> Text {
+  var right = 0
+  for cell, wanted in numbered(number).target {
+    if wanted == paper_in(cell % 100, cell / 100) { right += 1 }
+  }
+
+  "{right.with_commas()} of 10,000 cells"
+}
+
+// The paper that a square canvas shows at a position, in whatever light, or none where it's clear.
+pub fn paper_shown(tab: BrowserTab, canvas: Str, x: F64, y: F64) -> Paper? {
+  scale = tab.bounding_box(css(canvas)).width / 100.0
+  pixel = tab.color_at(css(canvas), x * scale, y * scale)
+  if pixel.a < 128 { return none }
+  seen = Color { red: F64(pixel.r), green: F64(pixel.g), blue: F64(pixel.b) }
+  Paper.all.min_by(paper => {
+    [0.6, 0.7, 0.8, 0.9, 1.0, 1.1, 1.2]
+        .map(light => difference(color_of(paper).lit(light), seen))
+        .min()
+      else 0
+  })
+}
+
+fn difference(a: Color, b: Color) -> Int {
+  ((a.red - b.red).abs() + (a.green - b.green).abs() + (a.blue - b.blue).abs()).to_int_clamped(
+    0,
+    765,
+  )
+}

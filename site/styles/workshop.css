@@ -1,0 +1,207 @@
+.workshop {
+  --side: 22.5rem;
+  --board: max(20rem, min(100dvh - 2.5rem, 100vw - var(--side) - 5.5rem));
+
+  display: grid;
+  grid-template:
+    "board header" auto
+    "board score" auto
+    "board tools" 1fr
+    / var(--board) var(--side);
+  gap: 1rem 2rem;
+  place-content: center;
+  padding: 1.25rem;
+}
+
+.workshop > header {
+  grid-area: header;
+  display: flex;
+  align-items: center;
+  gap: 0.5rem;
+}
+
+.workshop h1 {
+  flex: 1;
+  font-size: 1.5rem;
+  white-space: nowrap;
+}
+
+.workshop h1 small {
+  color: var(--gold);
+  font-size: 0.9rem;
+}
+
+.workshop h2,
+.workshop legend {
+  color: var(--dim);
+  font: 700 0.72rem/1.4 var(--font-sans);
+  letter-spacing: 0.1em;
+  text-transform: uppercase;
+}
+
+.workshop legend span {
+  margin-left: 0.4em;
+  color: var(--cream);
+  font-size: 0.85rem;
+  font-weight: 400;
+  letter-spacing: 0;
+  text-transform: none;
+}
+
+/* The board */
+
+.board {
+  grid-area: board;
+  position: relative;
+  width: var(--board);
+  height: var(--board);
+  border-radius: 6px;
+  background: repeating-linear-gradient(90deg, #f3e7d0 0 7px, #e9dabd 9px 11px, #f3e7d0 13px);
+  box-shadow: 0 0 0 4px #0d0716, 0 0 0 6px #b98a1c, 0 1rem 3rem #000a;
+}
+
+.board > * {
+  position: absolute;
+  inset: 0;
+  width: 100%;
+  height: 100%;
+  border-radius: inherit;
+}
+
+.underdrawing {
+  opacity: 0.5;
+}
+
+.drawing {
+  cursor: crosshair;
+  touch-action: none;
+  user-select: none;
+}
+
+.drawing.full {
+  cursor: not-allowed;
+}
+
+.drawing path {
+  fill: none;
+  stroke-linecap: round;
+  stroke-linejoin: round;
+  pointer-events: none;
+}
+
+.cord-shadow { stroke: #1c1226; stroke-width: 2.4; }
+.cord-edge { stroke: white; stroke-width: 1.9; }
+.cord { stroke-width: 1.3; }
+
+/* The score */
+
+.scoreboard {
+  grid-area: score;
+  display: grid;
+  grid-template-columns: 45% 1fr;
+  align-items: center;
+  gap: 1rem;
+}
+
+.design {
+  width: 100%;
+  aspect-ratio: 1;
+  border-radius: 8px;
+  box-shadow: 0 0 0 1px var(--line);
+}
+
+.percent {
+  font: 700 2.2rem/1.15 var(--font-heading);
+  font-variant-numeric: tabular-nums;
+}
+
+.cells,
+.goal {
+  color: var(--dim);
+  font-size: 0.85rem;
+}
+
+.meter {
+  position: relative;
+  height: 0.6rem;
+  margin-block: 0.6rem;
+  overflow: hidden;
+  border-radius: 1rem;
+  background: var(--line);
+}
+
+.meter .filled {
+  height: 100%;
+  background: linear-gradient(90deg, var(--aqua), var(--gold));
+  transition: width 0.8s;
+}
+
+.meter i {
+  position: absolute;
+  inset-block: 0;
+  width: 2px;
+  background: var(--night);
+}
+
+/* The tools */
+
+.tools {
+  grid-area: tools;
+  display: flex;
+  flex-direction: column;
+  gap: 1rem;
+}
+
+.tools fieldset {
+  display: flex;
+  flex-flow: row nowrap;
+  gap: 0.375rem;
+  margin: 0;
+  padding: 0;
+  border: 0;
+}
+
+.tools legend {
+  margin-bottom: 0.4rem;
+  padding: 0;
+}
+
+/* A swatch is a strip of crepe paper with its lower edge cut into fringe. */
+.swatch {
+  flex: 1;
+  min-width: 0;
+  height: 2.75rem;
+  padding: 0;
+  border-radius: 6px 6px 2px 2px;
+  background-image: repeating-linear-gradient(90deg, transparent 0 5px, #170d26cc 5px 6.5px);
+  background-position: bottom;
+  background-size: 100% 45%;
+  background-repeat: no-repeat;
+  box-shadow: inset 0 0 0 1px #fff3;
+}
+
+.swatch[aria-pressed="true"] {
+  box-shadow: 0 0 0 2px var(--night), 0 0 0 4px var(--cream);
+}
+
+@media (max-width: 760px), (orientation: portrait) {
+  .workshop {
+    --board: min(100vw - 2rem, max(20rem, 60dvh));
+
+    grid-template: "header" "score" "board" "tools" / var(--board);
+    gap: 0.9rem;
+    padding: 0.75rem 1rem 1.5rem;
+  }
+
+  .scoreboard {
+    grid-template-columns: 7.25rem 1fr;
+  }
+
+  .percent {
+    font-size: 1.7rem;
+  }
+
+  .meter {
+    margin-block: 0.35rem;
+  }
+}
