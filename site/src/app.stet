@@ -1,3 +1,4 @@
+import widgets/tooltips
 import ./designs/design
 import ./views/session { session }
 import ./views/workshop { Workshop }
@@ -5,5 +6,8 @@ import ./views/workshop { Workshop }
 view Page() {
   live work = session(design.numbered(1))
 
-  <main class="dark"><Workshop work={@work}/></main>
+  <main class="dark">
+    <Workshop work={@work}/>
+    <tooltips.Tooltips/>
+  </main>
 }

@@ -39,7 +39,7 @@
   text-transform: uppercase;
 }
 
-.workshop legend span {
+.workshop :is(h2, legend) span {
   margin-left: 0.4em;
   color: var(--cream);
   font-size: 0.85rem;
@@ -182,6 +182,87 @@
 
 .swatch[aria-pressed="true"] {
   box-shadow: 0 0 0 2px var(--night), 0 0 0 4px var(--cream);
+}
+
+.tile,
+.vacant {
+  position: relative;
+  flex: 1;
+  min-width: 0;
+  aspect-ratio: 1;
+  padding: 0;
+  border-radius: 8px;
+}
+
+.tile {
+  background: var(--raised);
+  color: var(--dim);
+}
+
+.tile:hover {
+  background: var(--accent);
+}
+
+.tile[aria-pressed="true"],
+.tile.pale {
+  background: var(--cream);
+  color: var(--night);
+}
+
+.tile > svg {
+  position: absolute;
+  inset: 8%;
+  width: 84%;
+  height: 84%;
+  fill: none;
+  stroke: currentColor;
+  stroke-width: 9;
+  stroke-linecap: round;
+  stroke-linejoin: round;
+}
+
+.guides {
+  outline: none;
+}
+
+.guides header {
+  display: flex;
+  align-items: center;
+  margin: -0.4rem 0 0.15rem;
+}
+
+.guides h2 {
+  flex: 1;
+}
+
+.slots {
+  display: grid;
+  grid-template-columns: repeat(8, 1fr);
+  gap: 0.375rem;
+}
+
+.slots .tile > svg {
+  stroke-width: 12;
+}
+
+.vacant {
+  border: 1px dashed var(--line);
+}
+
+.cross {
+  position: absolute;
+  top: -4px;
+  right: -4px;
+  display: grid;
+  padding: 1px;
+  border-radius: 50%;
+  background: var(--line);
+  color: var(--cream);
+}
+
+.cross svg {
+  width: 12px;
+  height: 12px;
 }
 
 @media (max-width: 760px), (orientation: portrait) {

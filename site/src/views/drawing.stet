@@ -1,6 +1,6 @@
 // The top layer of the board, which hears the pointer and shows the line that it's drawing.
 import ../rules/vector { Vector, panel_size, xy }
-import ./paths { svg_path }
+import ./paths { stroke_path, svg_path }
 import ./session { session }
 
 pub view DrawingLayer(work: session) {
@@ -42,6 +42,9 @@ pub view DrawingLayer(work: session) {
     on.pointercancel={if @drawer == event.id { interrupt() }}
     on.pointerleave={@tip = none}
   >
+    if work.singled_out is some(index) and work.bench.strokes.get(index) is some(stroke) {
+      <Cord path={stroke_path(stroke)} color={stroke.paper.color}/>
+    }
     if work.trace is some(trace) {
       <Cord path={svg_path(trace.path, work.fold)} color={work.paper.color}/>
     } else if @tip is some(tip) and not work.bench.is_full() {

@@ -3,8 +3,11 @@ import ../designs/design { Design }
 import ../rules/bench { Bench }
 import ../rules/paper { Paper }
 import ../rules/score { score }
+import ../rules/stroke { Fold, Stroke }
 import ../rules/trace { Trace }
 import ../rules/vector { Vector }
+
+pub type Step = add(Stroke) | remove(Size) | clear | undo | redo
 
 pub helper session(given: Design) {
   pub live design = given
@@ -15,9 +18,14 @@ pub helper session(given: Design) {
   // This is the line that's being drawn, if there is one.
   pub var trace: Trace? = none
 
+  // This is the guide whose button the player is pointing at, which is picked out on the board.
+  pub var singled_out: Size? = none
+
   pub live right = score(@bench.panel, given.target)
 
   pub fn choose_paper(chosen: Paper) { @paper = chosen }
+  pub fn choose_fold(chosen: Fold) { @fold = chosen }
+  pub fn single_out(index: Size?) { @singled_out = index }
 
   pub fn begin_line(start: Vector) {
     if not @bench.is_full() { @trace = Trace(start) }
@@ -30,8 +38,20 @@ pub helper session(given: Design) {
   }
 
   pub fn finish_line() {
-    if @trace.take() is some(line) { @bench.add(line.stroke(@paper, @fold)) }
+    if @trace.take() is some(line) { change(:add(line.stroke(@paper, @fold))) }
   }
 
   pub fn cancel_line() { @trace = none }
+
+  pub fn change(step: Step) {
+    @trace = none
+    @singled_out = none
+    match step {
+      :add(stroke) => @bench.add(stroke)
+      :remove(index) => @bench.remove(index)
+      :clear => @bench.clear()
+      :undo => @bench.undo()
+      :redo => @bench.redo()
+    }
+  }
 }

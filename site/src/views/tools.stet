@@ -1,5 +1,13 @@
 // The controls beside the board.
+import icons { Icon }
+import ../rules/bench { most_guides }
+import ../rules/stroke { Fold, Stroke }
+import ../rules/vector { xy }
+import ./paths { stroke_path, svg_path }
 import ./session { session }
+
+// Each way of repeating is pictured by what it does to this flick.
+const flick = [xy(60, 32), xy(61, 20), xy(67, 13), xy(76, 12)]
 
 pub view PaperPicker(work: session) {
   <fieldset class="papers">
@@ -14,4 +22,67 @@ pub view PaperPicker(work: session) {
       ></button>
     }
   </fieldset>
+}
+
+pub view FoldPicker(work: session) {
+  <fieldset class="folds">
+    <legend>"Repeat " <span>{work.fold.label}</span></legend>
+    for fold in Fold.all {
+      <button
+        class="plain tile"
+        aria-label={fold.label}
+        aria-pressed={fold == work.fold}
+        data-tip={fold.label}
+        on.click={work.choose_fold(fold)}
+      >
+        <svg viewBox="0 0 100 100" aria-hidden="true"><path d={svg_path(flick, fold)}/></svg>
+      </button>
+    }
+  </fieldset>
+}
+
+pub view GuideList(work: session) {
+  live strokes = work.bench.strokes
+
+  <section class="guides" aria-label="Guides" tabindex="-1">
+    <header>
+      <h2>"Guides " <span>"{@strokes.size} of {most_guides}"</span></h2>
+      <Tool label="Undo" disabled={not work.bench.can_undo()} on.click={work.change(:undo)}>
+        <Icon name={icons.undo_2}/>
+      </Tool>
+      <Tool label="Redo" disabled={not work.bench.can_redo()} on.click={work.change(:redo)}>
+        <Icon name={icons.redo_2}/>
+      </Tool>
+      <Tool label="Clear the panel" disabled={@strokes.is_empty()} on.click={work.change(:clear)}>
+        <Icon name={icons.trash_2}/>
+      </Tool>
+    </header>
+    <div class="slots">
+      for index, stroke in @strokes key index {
+        <GuideButton work={work} index={index} stroke={stroke}/>
+      }
+      for _ in @strokes.size..most_guides { <span class="vacant"></span> }
+    </div>
+  </section>
+}
+
+view GuideButton(work: session, index: Size, stroke: Stroke) {
+  <button
+    class="plain tile"
+    class.pale={stroke.paper == :black}
+    aria-label="Remove guide {index + 1}, {stroke.paper.label}"
+    data-tip="Remove this guide"
+    on.pointerenter={work.single_out(index)}
+    on.pointerleave={work.single_out(none)}
+    on.click={work.change(:remove(index))}
+  >
+    <svg viewBox="-8 -8 116 116" aria-hidden="true">
+      <path d={stroke_path(stroke)} style.color={stroke.paper.color}/>
+    </svg>
+    <span class="cross"><Icon name={icons.x}/></span>
+  </button>
+}
+
+pub view Tool(label: Str, children: view(), ...button) {
+  <button class="ghost icon" aria-label={label} data-tip={label} ...>children()</button>
 }

@@ -2,7 +2,7 @@
 import ./board { Board }
 import ./scoreboard { Scoreboard }
 import ./session { session }
-import ./tools { PaperPicker }
+import ./tools { FoldPicker, GuideList, PaperPicker }
 
 pub view Workshop(work: session) {
   <div class="workshop">
@@ -11,6 +11,10 @@ pub view Workshop(work: session) {
     </header>
     <Scoreboard design={work.design} right={work.right}/>
     <Board work={work}/>
-    <div class="tools"><PaperPicker work={work}/></div>
+    <div class="tools">
+      <PaperPicker work={work}/>
+      <FoldPicker work={work}/>
+      <GuideList work={work}/>
+    </div>
   </div>
 }

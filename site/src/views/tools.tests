@@ -1,0 +1,81 @@
+import test_tabs { BrowserTab, css, wait }
+import ../helpers { cells_for, cells_shown, drag, draw, open_workshop, paper_shown }
+import ../rules/paper { Paper }
+
+with test_tabs
+
+// Column 30 is exactly as far from one guide as from the other.
+fn draw_two_uprights(tab: BrowserTab) {
+  tab.click("No repeat")
+  draw(tab, :aqua, [(50.5, 1), (50.5, 99)])
+  draw(tab, :gold, [(10.5, 99), (10.5, 1)])
+}
+
+fn two_uprights() -> Text {
+  cells_for(1, (column, _) => if column < 30 { :gold } else { :aqua })
+}
+
+test "two colors meet halfway, and the tied column goes to the earlier" {
+  tab = open_workshop()
+  draw_two_uprights(tab)
+  expect cells_shown(tab) == two_uprights()
+  wait(3s)
+  for y in [5.0, 50.0, 95.0] {
+    expect paper_shown(tab, ".fringe", 29.2, y) == Paper.gold
+    expect paper_shown(tab, ".fringe", 31.5, y) == Paper.aqua
+  }
+}
+
+test "a mirrored guide is on both sides" {
+  tab = open_workshop()
+  tab.click("Mirror")
+  draw(tab, :gold, [(50, 1), (50, 99)])
+  draw(tab, :blue, [(10, 1), (10, 99)])
+  expect cells_shown(tab)
+    == cells_for(1, (column, _) => if 30 <= column < 70 { :gold } else { :blue })
+}
+
+test "holding Shift pulls the line straight" {
+  tab = open_workshop()
+  tab.click("No repeat")
+  tab.key_down("shift")
+  drag(tab, [(10, 10), (80, 60), (30, 90)])
+  expect tab.attribute(css(".cord"), "d") == "M10.0,10.0 30.0,90.0h0"
+}
+
+test "a guide can be picked out, removed and brought back" {
+  tab = open_workshop()
+  draw_two_uprights(tab)
+  tab.hover("Remove guide 1, Aqua")
+  expect tab.attribute(css(".cord"), "d") == "M50.5,1.0 50.5,99.0h0"
+  tab.click("Remove guide 1, Aqua")
+  expect cells_shown(tab) == cells_for(1, (_, _) => :gold)
+  wait(3s)
+  expect paper_shown(tab, ".fringe", 80, 50) == Paper.gold
+  tab.click("Undo")
+  expect cells_shown(tab) == two_uprights()
+  tab.click("Redo")
+  expect tab.is_visible("Remove guide 1, Gold") and tab.is_disabled("Redo")
+}
+
+test "clearing leaves bare cardboard, and can be undone" {
+  tab = open_workshop()
+  expect tab.is_disabled("Clear the panel") and tab.is_disabled("Undo")
+  draw_two_uprights(tab)
+  tab.click("Clear the panel")
+  wait(1s)
+  expect cells_shown(tab) == "0 of 10,000 cells" and paper_shown(tab, ".fringe", 80, 50) is none
+  tab.click("Undo")
+  expect cells_shown(tab) == two_uprights()
+}
+
+test "a full panel takes no more guides until one is removed" {
+  tab = open_workshop()
+  for index in 0..8 { draw(tab, :gold, [(50, 5.0 * F64(index + 1))]) }
+  draw(tab, :aqua, [(20, 20)])
+  expect tab.texts(css(".guides h2")) == ["Guides 8 of 8"]
+  expect cells_shown(tab) == cells_for(1, (_, _) => :gold)
+  tab.click("Remove guide 8, Gold")
+  draw(tab, :aqua, [(20, 20)])
+  expect tab.is_visible("Remove guide 8, Aqua")
+}
