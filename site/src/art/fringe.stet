@@ -20,8 +20,12 @@ pub data Tuft { cell: Cell, paper: Paper, root: Vector, heading: Vector, width: 
 // The paper in one cell, and how far that is from its guide.
 pub data Patch { paper: Paper, distance: F64 }
 
-// The rows go outward from the guides. A bare panel has no patches.
-pub data Fringe { guides: List<Guide> = [], patches: List<Patch> = [], rows: List<List<Tuft>> = [] }
+// The rows go outward from the guides. A cell has no patch if it isn't to be painted.
+pub data Fringe {
+  guides: List<Guide> = [],
+  patches: List<Patch?> = [],
+  rows: List<List<Tuft>> = [],
+}
 
 pub fn fringe_of(panel: Panel) -> Fringe {
   offsets = List.filled_by(panel.sources.size, cell => offset_from_guide(panel, cell))
@@ -37,8 +41,10 @@ pub fn fringe_of(panel: Panel) -> Fringe {
     rows[row].push(tuft_in(cell, offset, distance_of(row), patches))
   }
 
-  Fringe { guides: panel.guides, patches, rows }
+  Fringe { guides: panel.guides, patches: patches.map(patch => some(patch)), rows }
 }
+
+pub fn Fringe.patch_at(self, cell: Cell) -> Patch? { try @patches.get(cell) }
 
 pub fn distance_of(row: Int) -> F64 { first_row + F64(row) * row_depth }
 

@@ -4,8 +4,9 @@ import ../rules/panel { Guide }
 import ../rules/vector { Vector, position_of, xy }
 import ./color { color_of }
 import ./fringe { Fringe, Tuft, distance_of, row_depth }
+import ./growth { sprouting }
 import ./pen { Pen, add_circle, add_line, fill_with, noise, paint_cells, stroke_with }
-import ./tufts { Sheet, cuts, shades }
+import ./tufts { Sheet }
 
 // The light comes from above, and a little from the left.
 const toward_light = xy(-0.5, -0.86)
@@ -19,43 +20,52 @@ fn tuft_sheet() -> Sheet {
   made
 }
 
-pub fn paint_fringe(pen: Pen, fringe: Fringe) {
-  paint_backing(pen, fringe)
-  paint_rows(pen, fringe)
+// The rows have grown as far as `front` from their guides.
+pub data Pose { front: F64 = F64.infinity() }
+
+pub fn paint_fringe(pen: Pen, fringe: Fringe, pose: Pose = Pose {}) {
+  paint_backing(pen, fringe, pose)
+  paint_rows(pen, fringe, pose)
 
   // Where cords cross, the earlier one has the cell, so it goes on top.
   for guide in reverse fringe.guides { paint_cord(pen, guide) }
 }
 
 // Each cell is first covered in its own color, so that no cardboard shows between the strands.
-fn paint_backing(pen: Pen, fringe: Fringe) {
-  paint_cells(pen, cell => fringe.patches.get(cell).map(patch => color_of(patch.paper) * 0.8))
+fn paint_backing(pen: Pen, fringe: Fringe, pose: Pose) {
+  paint_cells(pen, cell => {
+    patch = try fringe.patch_at(cell)
+    if patch.distance + row_depth < pose.front { color_of(patch.paper) * 0.8 } else { none }
+  })
 }
 
 // The outer rows go down first, so that each row lies over the one beyond it.
-fn paint_rows(pen: Pen, fringe: Fringe) {
+fn paint_rows(pen: Pen, fringe: Fringe, pose: Pose) {
   stamps = tuft_sheet()
   frame = pen.get_transform()
   (right, down, origin) = (xy(frame.a, frame.b), xy(frame.c, frame.d), xy(frame.e, frame.f))
-  for row in reverse fringe.rows {
+  for index, row in reverse fringe.rows {
+    grown = min((pose.front - distance_of(index)) / sprouting, 1.0)
+    if grown <= 0.0 { continue }
     for tuft in row {
-      heading = tuft.heading.turned((noise(tuft.cell, 1) - 0.5) * 0.12)
+      (reach, light) = posed(tuft, grown)
       root = origin + right * tuft.root.x + down * tuft.root.y
       across = (right * tuft.heading.y - down * tuft.heading.x) * tuft.width * 1.08
-      along = (right * heading.x + down * heading.y) * tuft.length
+      along = right * reach.x + down * reach.y
       pen.set_transform(across.x, across.y, along.x, along.y, root.x, root.y)
-      light = 0.5 + 0.25 * heading.dot(toward_light) + 0.3 * (noise(tuft.cell, 2) - 0.5)
-      shade = (light * F64(shades)).to_int_clamped(0, shades - 1)
-      stamps.stamp(
-        pen,
-        tuft.paper,
-        shade,
-        (noise(tuft.cell, 3) * F64(cuts)).to_int_clamped(0, cuts - 1),
-      )
+      stamps.stamp(pen, tuft.paper, light, noise(tuft.cell, 3))
     }
   }
 
   pen.set_transform(right.x, right.y, down.x, down.y, origin.x, origin.y)
+}
+
+// Gives the way from the tuft's root to its tip, and how much light it catches. No two lie quite
+// alike, and one that's still sprouting is brighter.
+fn posed(tuft: Tuft, grown: F64) -> (Vector, F64) {
+  heading = tuft.heading.turned(0.12 * (noise(tuft.cell, 1) - 0.5))
+  light = 0.35 + 0.25 * heading.dot(toward_light) + 0.3 * noise(tuft.cell, 2) + (1.0 - grown)
+  (heading * tuft.length * grown.sqrt(), light)
 }
 
 // A guide shows as a cord that's strung with beads.

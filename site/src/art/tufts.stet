@@ -5,8 +5,8 @@ import random
 import ../rules/paper { Paper }
 import ./color { Color, color_of }
 
-pub const shades = 7
-pub const cuts = 4
+const shades = 7
+const cuts = 4
 const strands = 2
 
 // These are in pixels. A tuft hangs down from the top, with a margin round it for its shadow.
@@ -35,12 +35,15 @@ pub fn Sheet.new() -> Sheet {
 }
 
 // Draws a tuft that's 1 wide and hangs from the origin down to 1, for the pen's transform to place.
-pub fn Sheet.stamp(self, pen: CanvasRenderingContext2D, paper: Paper, shade: Int, cut: Int) {
-  (left, top) = corner_of(paper, shade, cut)
+// `light` and `cut` go from 0 to 1.
+pub fn Sheet.stamp(self, pen: CanvasRenderingContext2D, paper: Paper, light: F64, cut: F64) {
+  (left, top) = corner_of(paper, pick(light, shades), pick(cut, cuts))
   (width, height) = (frame_width / tuft_width, frame_height / tuft_height)
   (x, y) = (-width / 2.0, -margin / tuft_height)
   pen.draw_image(@picture, left, top, frame_width, frame_height, x, y, width, height)
 }
+
+fn pick(share: F64, count: Size) -> Int { (share * F64(count)).to_int_clamped(0, count - 1) }
 
 fn corner_of(paper: Paper, shade: Int, cut: Int) -> (F64, F64) {
   (frame_width * F64(shade * cuts + cut), frame_height * F64(Int(paper)))

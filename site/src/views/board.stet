@@ -1,10 +1,13 @@
 // The panel that the player draws on. From the bottom up, its layers are the design on cardboard,
 // the fringe, the marks that compare the two, and the line that's being drawn.
-import ../art/fringe { fringe_of }
-import ../art/paint { paint_fringe }
+import browser
+import ../art/fringe { Fringe, fringe_of }
+import ../art/growth { growth_between }
+import ../art/paint { Pose, paint_fringe }
 import ../art/sketch { paint_chalk_outline }
 import ../rules/panel { Panel }
-import ./canvas { Canvas, Surface }
+import ../rules/vector { panel_size }
+import ./canvas { Canvas, Surface, prefers_stillness }
 import ./design_picture { DesignPicture }
 import ./drawing { DrawingLayer }
 import ./session { session }
@@ -20,14 +23,32 @@ pub view Board(work: session) {
 
 view FringeLayer(panel: Panel) {
   var surface: Surface? = none
+  var latest = fringe_of(panel)
 
   task paint {
     restart on @surface?.width, panel.guides
 
-    if @surface is some(surface) { paint_fringe(surface.wiped(), fringe_of(panel)) }
+    canvas = @surface else return
+    before = replace(edit @latest, fringe_of(panel))
+    if not prefers_stillness() { await grow(canvas, before, @latest) }
+    paint_fringe(canvas.wiped(), @latest)
   }
 
   <Canvas surface={edit @surface} class="fringe" aria-hidden="true"/>
+}
+
+fn grow(surface: Surface, before: Fringe, after: Fringe) {
+  growth = growth_between(before, after) else return
+  paint_fringe(surface.wiped(), before)
+  backdrop = surface.snapshot()
+  start = await Window.next_frame()
+  var now = start
+  while growth.front_after((now - start) / 1000.0) is some(front) {
+    pen = surface.wiped()
+    pen.draw_image(backdrop, 0, 0, panel_size, panel_size)
+    paint_fringe(pen, growth.fresh, pose: Pose { front })
+    now = await Window.next_frame()
+  }
 }
 
 view MarksLayer(work: session) {

@@ -17,6 +17,14 @@ pub fn Surface.wiped(self) -> Pen {
   @pen
 }
 
+pub fn Surface.snapshot(self) -> OffscreenCanvas {
+  picture = OffscreenCanvas(@width, @height)
+  if picture.get_context("2d") is some(pen) { pen.draw_image(@pen.canvas, 0, 0) }
+  picture
+}
+
+pub fn prefers_stillness() -> Bool { Window.matches_media("(prefers-reduced-motion: reduce)") }
+
 // `surface` changes whenever the canvas has been resized, and so needs to be painted again.
 pub view Canvas(edit surface: Surface?, ...canvas) {
   fn fit(element: HTMLCanvasElement) {
