@@ -93,6 +93,10 @@
 .cord-edge { stroke: white; stroke-width: 1.9; }
 .cord { stroke-width: 1.3; }
 
+.hint .cord-shadow { stroke-width: 1.7; opacity: 0.75; }
+.hint .cord-edge { stroke-width: 1.2; stroke-dasharray: 0 1.8; }
+.hint .cord { stroke-width: 0.7; stroke-dasharray: 0 1.8; }
+
 /* The score */
 
 .scoreboard {
@@ -219,6 +223,22 @@
   stroke-width: 9;
   stroke-linecap: round;
   stroke-linejoin: round;
+}
+
+.aids .tile {
+  aspect-ratio: auto;
+  height: 2.25rem;
+  font-size: 0.9rem;
+  font-weight: 600;
+  text-align: center;
+}
+
+.advice {
+  min-height: 4.5em;
+  padding-left: 0.8rem;
+  border-left: 3px solid var(--pink);
+  align-content: center;
+  line-height: 1.4;
 }
 
 .guides {

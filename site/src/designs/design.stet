@@ -40,6 +40,10 @@ pub fn motif_of(number: Number) -> Motif { Motif.all[(number - 1) % motif_count]
 
 pub fn Design.papers(self) -> List<Paper> { @strokes.map(stroke => stroke.paper) }
 
+pub fn Design.stroke_in(self, paper: Paper) -> Stroke? {
+  @strokes.first_where(stroke => stroke.paper == paper)
+}
+
 // Bright and deep colors alternate, so that neighbors stand apart.
 fn other_papers(count: Size, edit rng: Rng) -> List<Paper> {
   bright = rng.sample([Paper.gold, :orange, :aqua, :white, :green], 3)

@@ -4,7 +4,7 @@ import browser
 import ../art/fringe { Fringe, fringe_of }
 import ../art/growth { growth_between }
 import ../art/paint { Pose, paint_fringe }
-import ../art/sketch { paint_chalk_outline }
+import ../art/sketch { paint_chalk_outline, paint_misses }
 import ../rules/panel { Panel }
 import ../rules/vector { panel_size }
 import ./canvas { Canvas, Surface, prefers_stillness }
@@ -55,10 +55,14 @@ view MarksLayer(work: session) {
   var surface: Surface? = none
 
   task paint {
-    restart on @surface?.width, work.bench.strokes
+    restart on @surface?.width, work.bench.strokes, work.aids
 
     pen = (@surface else return).wiped()
-    if not work.bench.strokes.is_empty() { paint_chalk_outline(pen, work.design.target) }
+
+    // While the panel is bare, the design itself shows through.
+    if work.bench.strokes.is_empty() { return }
+    if work.aids.has(:misses) { paint_misses(pen, work.bench.panel, work.design.target) }
+    if work.aids.has(:outline) { paint_chalk_outline(pen, work.design.target) }
   }
 
   <Canvas surface={edit @surface} class="marks" aria-hidden="true"/>

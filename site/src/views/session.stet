@@ -9,11 +9,19 @@ import ../rules/vector { Vector }
 
 pub type Step = add(Stroke) | remove(Size) | clear | undo | redo
 
+// The helps that can be drawn over the panel.
+pub table Aid | label: Str | tip: Str {
+  outline     | "Outline"  | "Trace the design's borders"
+  misses      | "Misses"   | "Dot each wrong cell with the color that it should be"
+  hint        | "Hint"     | "Show the designer's own guide for this paper"
+}
+
 pub helper session(given: Design) {
   pub live design = given
   pub var bench = Bench([])
   pub var paper = given.papers()[0]
   pub var fold = given.motif.fold
+  pub var aids: List<Aid> = [:outline]
 
   // This is the line that's being drawn, if there is one.
   pub var trace: Trace? = none
@@ -26,6 +34,10 @@ pub helper session(given: Design) {
   pub fn choose_paper(chosen: Paper) { @paper = chosen }
   pub fn choose_fold(chosen: Fold) { @fold = chosen }
   pub fn single_out(index: Size?) { @singled_out = index }
+
+  pub fn toggle(aid: Aid) {
+    if @aids.has(aid) { @aids.retain(other => other != aid) } else { @aids.push(aid) }
+  }
 
   pub fn begin_line(start: Vector) {
     if not @bench.is_full() { @trace = Trace(start) }

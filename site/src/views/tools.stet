@@ -4,7 +4,7 @@ import ../rules/bench { most_guides }
 import ../rules/stroke { Fold, Stroke }
 import ../rules/vector { xy }
 import ./paths { stroke_path, svg_path }
-import ./session { session }
+import ./session { Aid, session }
 
 // Each way of repeating is pictured by what it does to this flick.
 const flick = [xy(60, 32), xy(61, 20), xy(67, 13), xy(76, 12)]
@@ -36,6 +36,22 @@ pub view FoldPicker(work: session) {
         on.click={work.choose_fold(fold)}
       >
         <svg viewBox="0 0 100 100" aria-hidden="true"><path d={svg_path(flick, fold)}/></svg>
+      </button>
+    }
+  </fieldset>
+}
+
+pub view AidPicker(work: session) {
+  <fieldset class="aids">
+    <legend>"Show"</legend>
+    for aid in Aid.all {
+      <button
+        class="plain tile"
+        aria-pressed={work.aids.has(aid)}
+        data-tip={aid.tip}
+        on.click={work.toggle(aid)}
+      >
+        {aid.label}
       </button>
     }
   </fieldset>

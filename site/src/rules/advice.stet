@@ -1,0 +1,34 @@
+// What to tell the player next, which teaches the game a sentence at a time.
+import ./bench { Bench }
+import ./geometry { cell_count }
+import ./panel { Panel }
+import ./paper { Paper }
+import ./score { Target, is_right }
+
+pub fn advice(bench: Bench, target: Target) -> Text {
+  if bench.strokes.is_empty() {
+    return "Pick a paper, and draw a line down the middle of a shape of that color. A tap makes a dot."
+  }
+
+  (paper, count) =
+    most_missed(bench.panel, target) else return "Not a cell out of place. Take it to the parade!"
+  if bench.is_full() {
+    return "That's all of your guides. Remove one to draw it again, or join the parade."
+  }
+
+  if bench.strokes.all(stroke => stroke.paper == bench.strokes[0].paper) {
+    return "Rows spread until they meet another color. Pick one, and draw on the other side of a border."
+  }
+
+  "{paper.label} is missing from {count.with_noun("cell", "cells")}. Colors meet halfway between their guides."
+}
+
+// The paper that's wanted in the most wrong cells, and how many those are.
+fn most_missed(panel: Panel, target: Target) -> (Paper, Int)? {
+  var misses = Map<Paper, Int>()
+  for cell in 0..cell_count {
+    if not is_right(panel, target, cell) { misses.get_or_insert(target[cell], 0) += 1 }
+  }
+
+  misses.map((paper, count) => (paper, count)).max_by(((_, count)) => count)
+}
