@@ -1,13 +1,21 @@
+// The address says which panel is open, as in `?panel=3`.
+import router
 import widgets/tooltips
-import ./designs/design
+import ./designs/design { Number }
 import ./views/session { session }
 import ./views/workshop { Workshop }
 
 view Page() {
-  live work = session(design.numbered(1))
+  live number = Number.of(router.query("panel")?.to_int() else 1) else 1
 
   <main class="dark">
-    <Workshop work={@work}/>
+    <OpenPanel key={@number} number={@number}/>
     <tooltips.Tooltips/>
   </main>
+}
+
+view OpenPanel(number: Number) {
+  live work = session(design.numbered(number))
+
+  <Workshop work={@work}/>
 }

@@ -1,4 +1,5 @@
 // The state of the work on one panel, which the workshop's views share.
+import storage
 import ../designs/design { Design }
 import ../rules/bench { Bench }
 import ../rules/paper { Paper }
@@ -6,6 +7,7 @@ import ../rules/score { score }
 import ../rules/stroke { Fold, Stroke }
 import ../rules/trace { Trace }
 import ../rules/vector { Vector }
+import ./saved { Saved, key_for }
 
 pub type Step = add(Stroke) | remove(Size) | clear | undo | redo
 
@@ -18,7 +20,8 @@ pub table Aid | label: Str | tip: Str {
 
 pub helper session(given: Design) {
   pub live design = given
-  pub var bench = Bench([])
+  live saved = storage.slot(key_for(given.number), Saved {}, on.outside_change: follow_other_tab())
+  pub var bench = Bench(@saved.value.strokes)
   pub var paper = given.papers()[0]
   pub var fold = given.motif.fold
   pub var aids: List<Aid> = [:outline]
@@ -65,5 +68,13 @@ pub helper session(given: Design) {
       :undo => @bench.undo()
       :redo => @bench.redo()
     }
+
+    strokes = @bench.strokes
+    @saved.change(it => it.strokes = copy strokes)
+  }
+
+  // The history starts again, or Undo would wipe out the other tab's work.
+  fn follow_other_tab() {
+    if @saved.value.strokes != @bench.strokes { @bench = Bench(@saved.value.strokes) }
   }
 }

@@ -1,4 +1,6 @@
 // The screen where a panel is made.
+import icons { Icon }
+import ../designs/design { last_number }
 import ../rules/advice { advice }
 import ./board { Board }
 import ./scoreboard { Scoreboard }
@@ -11,6 +13,26 @@ pub view Workshop(work: session) {
   <div class="workshop">
     <header>
       <h1><small>"No. {work.design.number}"</small> " {work.design.motif.label}"</h1>
+      if work.design.number > 1 {
+        <a
+          class="button ghost icon"
+          href="?panel={work.design.number - 1}"
+          aria-label="Previous panel"
+          data-tip="Previous panel"
+        >
+          <Icon name={icons.chevron_left}/>
+        </a>
+      }
+      if work.design.number < last_number {
+        <a
+          class="button ghost icon"
+          href="?panel={work.design.number + 1}"
+          aria-label="Next panel"
+          data-tip="Next panel"
+        >
+          <Icon name={icons.chevron_right}/>
+        </a>
+      }
     </header>
     <Scoreboard design={work.design} right={work.right}/>
     <Board work={work}/>
