@@ -1,5 +1,6 @@
 @import "stet/look";
 @import "./styles/workshop.css";
+@import "./styles/scene.css";
 
 @palette { color: #ffc61a; gray: neutral }
 
@@ -19,7 +20,7 @@
   --card: var(--raised);
   --popover: var(--raised);
   --muted: light-dark(#f5f5f5, #32244b);
-  --accent: light-dark(#f5f5f5, #3b2b57);
+  --accent: light-dark(#f5f5f5, #352650);
   --muted-foreground: var(--dim);
   --border: var(--line);
   --radius: 10px;
@@ -34,6 +35,16 @@ canvas {
   display: block;
 }
 
+h1,
+h2,
 p {
   margin: 0;
+}
+
+:is(.button, button):not(.primary, .ghost, .plain, .link) {
+  background: var(--accent);
+
+  &:hover {
+    background: var(--line);
+  }
 }

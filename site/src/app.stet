@@ -1,7 +1,8 @@
-// The address says which panel is open, as in `?panel=3`.
+// The address says which panel is open, as in `?panel=3`, or `?panel=3&parade`.
 import router
 import widgets/tooltips
 import ./designs/design { Number }
+import ./views/parade { Parade }
 import ./views/session { session }
 import ./views/workshop { Workshop }
 
@@ -16,6 +17,7 @@ view Page() {
 
 view OpenPanel(number: Number) {
   live work = session(design.numbered(number))
+  live is_parading = router.query("parade") is not none and not @work.bench.strokes.is_empty()
 
-  <Workshop work={@work}/>
+  if @is_parading { <Parade work={@work}/> } else { <Workshop work={@work}/> }
 }

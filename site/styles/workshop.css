@@ -57,7 +57,7 @@
   height: var(--board);
   border-radius: 6px;
   background: repeating-linear-gradient(90deg, #f3e7d0 0 7px, #e9dabd 9px 11px, #f3e7d0 13px);
-  box-shadow: 0 0 0 4px #0d0716, 0 0 0 6px #b98a1c, 0 1rem 3rem #000a;
+  box-shadow: 0 0 0 4px #0d0716, 0 0 0 6px #b98a1c;
 }
 
 .board > * {
@@ -241,6 +241,12 @@
   line-height: 1.4;
 }
 
+.join {
+  height: 3.25rem;
+  margin-top: auto;
+  font-size: 1.1rem;
+}
+
 .guides {
   outline: none;
 }
@@ -296,6 +302,15 @@
 
   .scoreboard {
     grid-template-columns: 7.25rem 1fr;
+  }
+
+  .papers,
+  .advice {
+    order: -1;
+  }
+
+  .advice {
+    min-height: 2.8em;
   }
 
   .percent {

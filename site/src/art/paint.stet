@@ -1,5 +1,6 @@
 // Paints fringe. The pen's units are cells, from the panel's top left corner.
 import browser
+import math { pi }
 import ../rules/panel { Guide }
 import ../rules/vector { Vector, position_of, xy }
 import ./color { color_of }
@@ -20,8 +21,9 @@ fn tuft_sheet() -> Sheet {
   made
 }
 
-// The rows have grown as far as `front` from their guides.
-pub data Pose { front: F64 = F64.infinity() }
+// The rows have grown as far as `front` from their guides. They ruffle if they're given the
+// beat of a dance.
+pub data Pose { front: F64 = F64.infinity(), beat: F64? = none }
 
 pub fn paint_fringe(pen: Pen, fringe: Fringe, pose: Pose = Pose {}) {
   paint_backing(pen, fringe, pose)
@@ -48,7 +50,7 @@ fn paint_rows(pen: Pen, fringe: Fringe, pose: Pose) {
     grown = min((pose.front - distance_of(index)) / sprouting, 1.0)
     if grown <= 0.0 { continue }
     for tuft in row {
-      (reach, light) = posed(tuft, grown)
+      (reach, light) = posed(tuft, grown, pose.beat)
       root = origin + right * tuft.root.x + down * tuft.root.y
       across = (right * tuft.heading.y - down * tuft.heading.x) * tuft.width * 1.08
       along = right * reach.x + down * reach.y
@@ -62,10 +64,15 @@ fn paint_rows(pen: Pen, fringe: Fringe, pose: Pose) {
 
 // Gives the way from the tuft's root to its tip, and how much light it catches. No two lie quite
 // alike, and one that's still sprouting is brighter.
-fn posed(tuft: Tuft, grown: F64) -> (Vector, F64) {
+fn posed(tuft: Tuft, grown: F64, beat: F64?) -> (Vector, F64) {
   heading = tuft.heading.turned(0.12 * (noise(tuft.cell, 1) - 0.5))
   light = 0.35 + 0.25 * heading.dot(toward_light) + 0.3 * noise(tuft.cell, 2) + (1.0 - grown)
-  (heading * tuft.length * grown.sqrt(), light)
+  reach = heading * tuft.length * grown.sqrt()
+  moment = beat else return (reach, light)
+
+  // A gust crosses the panel at each step. It lifts the tufts that face it, and bends the rest.
+  gust = (pi * moment - 0.075 * tuft.root.x - 0.04 * tuft.root.y + 0.9 * noise(tuft.cell, 4)).sin()
+  (reach + xy(0.3, -0.08) * gust * reach.length(), light + 0.3 * gust * (0.6 - heading.x))
 }
 
 // A guide shows as a cord that's strung with beads.

@@ -33,6 +33,7 @@ pub helper session(given: Design) {
   pub var singled_out: Size? = none
 
   pub live right = score(@bench.panel, given.target)
+  pub live best = @saved.value.best
 
   pub fn choose_paper(chosen: Paper) { @paper = chosen }
   pub fn choose_fold(chosen: Fold) { @fold = chosen }
@@ -71,6 +72,11 @@ pub helper session(given: Design) {
 
     strokes = @bench.strokes
     @saved.change(it => it.strokes = copy strokes)
+  }
+
+  pub fn keep_best() {
+    paraded = @right
+    @saved.change(it => it.best = max(it.best, paraded))
   }
 
   // The history starts again, or Undo would wipe out the other tab's work.

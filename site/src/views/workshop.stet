@@ -1,5 +1,6 @@
 // The screen where a panel is made.
 import icons { Icon }
+import router
 import ../designs/design { last_number }
 import ../rules/advice { advice }
 import ./board { Board }
@@ -48,6 +49,13 @@ pub view Workshop(work: session) {
           {@next_step}
         }
       </p>
+      <button
+        class="primary join"
+        disabled={work.bench.strokes.is_empty()}
+        on.click={router.push("?panel={work.design.number}&parade")}
+      >
+        <Icon name={icons.drum}/>"Join the parade"
+      </button>
     </div>
   </div>
 }
