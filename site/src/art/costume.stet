@@ -36,18 +36,10 @@ pub fn paint_costume(pen: Pen, fringe: Fringe, seconds: F64) {
   pen.translate(0, -hips)
   paint_plumes(pen, papers, beat)
   pen.translate(-center.x, -center.y)
-  paint_fringed_board(pen, fringe, Pose { front: seconds * growing_speed, beat })
+  pen.fill_style = "#f3e7d0"
+  pen.fill_rect(0, 0, panel_size, panel_size)
+  paint_fringe(pen, fringe, pose: Pose { front: seconds * growing_speed, beat })
   paint_frame(pen, beat)
-}
-
-fn paint_fringed_board(pen: Pen, fringe: Fringe, pose: Pose) {
-  pen.save()
-  pen.begin_path()
-  pen.rect(0, 0, panel_size, panel_size)
-  fill_with(pen, "#f3e7d0")
-  pen.clip()
-  paint_fringe(pen, fringe, pose: pose)
-  pen.restore()
 }
 
 // The rest of the costume is in the panel's colors, apart from black, which the night would hide.

@@ -2,7 +2,7 @@
 import browser
 import math { pi }
 import ../rules/panel { Guide }
-import ../rules/vector { Vector, position_of, xy }
+import ../rules/vector { Vector, panel_size, position_of, xy }
 import ./color { color_of }
 import ./fringe { Fringe, Tuft, distance_of, row_depth }
 import ./growth { sprouting }
@@ -28,9 +28,7 @@ pub data Pose { front: F64 = F64.infinity(), beat: F64? = none }
 pub fn paint_fringe(pen: Pen, fringe: Fringe, pose: Pose = Pose {}) {
   paint_backing(pen, fringe, pose)
   paint_rows(pen, fringe, pose)
-
-  // Where cords cross, the earlier one has the cell, so it goes on top.
-  for guide in reverse fringe.guides { paint_cord(pen, guide) }
+  paint_cords(pen, fringe.guides)
 }
 
 // Each cell is first covered in its own color, so that no cardboard shows between the strands.
@@ -73,6 +71,16 @@ fn posed(tuft: Tuft, grown: F64, beat: F64?) -> (Vector, F64) {
   // A gust crosses the panel at each step. It lifts the tufts that face it, and bends the rest.
   gust = (pi * moment - 0.075 * tuft.root.x - 0.04 * tuft.root.y + 0.9 * noise(tuft.cell, 4)).sin()
   (reach + xy(0.3, -0.08) * gust * reach.length(), light + 0.3 * gust * (0.6 - heading.x))
+}
+
+// A cord is cut off at the panel's edge. Where two cross, the earlier has the cell, so it's on top.
+fn paint_cords(pen: Pen, guides: [Guide]) {
+  pen.save()
+  pen.begin_path()
+  pen.rect(0, 0, panel_size, panel_size)
+  pen.clip()
+  for guide in reverse guides { paint_cord(pen, guide) }
+  pen.restore()
 }
 
 // A guide shows as a cord that's strung with beads.

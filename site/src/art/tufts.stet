@@ -12,7 +12,7 @@ const strands = 2
 // These are in pixels. A tuft hangs down from the top, with a margin round it for its shadow.
 const tuft_width = 20.0
 const tuft_height = 56.0
-const margin = 10.0
+const margin = 7.0
 const frame_width = tuft_width + 2.0 * margin
 const frame_height = tuft_height + 2.0 * margin
 
