@@ -6,7 +6,7 @@ import ./rules/paper { Paper }
 
 pub fn board() -> Text { css(".drawing") }
 
-pub fn open_workshop(address: Str = "/") -> BrowserTab {
+pub fn open_workshop(address: Str = "/?panel=1") -> BrowserTab {
   tab = open_tab(address)
   tab.set_frame_rate(4)
   wait(300ms)

@@ -65,13 +65,14 @@
   flex: none;
   width: 3rem;
   height: 3rem;
-  color: var(--aqua);
+  color: var(--ribbon);
 }
 
-.award-third svg { color: #e08b4c; }
-.award-second svg { color: #d5dbe8; }
-.award-first svg { color: var(--gold); }
-.award-best svg { color: var(--pink); }
+.award-none { --ribbon: var(--aqua); }
+.award-third { --ribbon: #e08b4c; }
+.award-second { --ribbon: #d5dbe8; }
+.award-first { --ribbon: var(--gold); }
+.award-best { --ribbon: #ff7dbb; }
 
 .verdict {
   display: grid;
@@ -88,6 +89,54 @@
 
 .choices > * {
   min-height: 2.75rem;
+}
+
+.title {
+  font-size: 2.6rem;
+  line-height: 1.05;
+}
+
+.gallery header {
+  display: flex;
+  align-items: center;
+  margin-top: -0.4rem;
+}
+
+.gallery h2 {
+  flex: 1;
+}
+
+.entries {
+  display: grid;
+  grid-template-columns: repeat(5, minmax(0, 1fr));
+  gap: 0.5rem;
+}
+
+.entry {
+  position: relative;
+  display: grid;
+  gap: 0.2rem;
+  color: var(--dim);
+  font-size: 0.75rem;
+  text-align: center;
+  text-decoration: none;
+}
+
+.thumbnail {
+  aspect-ratio: 1;
+  border-radius: 8px;
+  background: var(--raised);
+}
+
+.entry:hover .thumbnail {
+  box-shadow: 0 0 0 2px var(--cream);
+}
+
+.best {
+  border-radius: 1rem;
+  background: var(--ribbon);
+  color: var(--night);
+  font-weight: 700;
 }
 
 @media (max-width: 760px), (orientation: portrait) {

@@ -17,7 +17,6 @@
   grid-area: header;
   display: flex;
   align-items: center;
-  gap: 0.5rem;
 }
 
 .workshop h1 {
@@ -31,8 +30,8 @@
   font-size: 0.9rem;
 }
 
-.workshop h2,
-.workshop legend {
+h2,
+legend {
   color: var(--dim);
   font: 700 0.72rem/1.4 var(--font-sans);
   letter-spacing: 0.1em;

@@ -1,7 +1,7 @@
 // The screen where a panel is made.
 import icons { Icon }
 import router
-import ../designs/design { last_number }
+import ../designs/design { Design, last_number }
 import ../rules/advice { advice }
 import ./board { Board }
 import ./scoreboard { Scoreboard }
@@ -12,29 +12,7 @@ pub view Workshop(work: session) {
   live next_step = advice(work.bench, work.design.target)
 
   <div class="workshop">
-    <header>
-      <h1><small>"No. {work.design.number}"</small> " {work.design.motif.label}"</h1>
-      if work.design.number > 1 {
-        <a
-          class="button ghost icon"
-          href="?panel={work.design.number - 1}"
-          aria-label="Previous panel"
-          data-tip="Previous panel"
-        >
-          <Icon name={icons.chevron_left}/>
-        </a>
-      }
-      if work.design.number < last_number {
-        <a
-          class="button ghost icon"
-          href="?panel={work.design.number + 1}"
-          aria-label="Next panel"
-          data-tip="Next panel"
-        >
-          <Icon name={icons.chevron_right}/>
-        </a>
-      }
-    </header>
+    <Heading design={work.design}/>
     <Scoreboard design={work.design} right={work.right}/>
     <Board work={work}/>
     <div class="tools">
@@ -58,4 +36,25 @@ pub view Workshop(work: session) {
       </button>
     </div>
   </div>
+}
+
+view Heading(design: Design) {
+  <header>
+    <h1><small>"No. {design.number}"</small> " {design.motif.label}"</h1>
+    if design.number > 1 {
+      <Link label="Previous panel" href="?panel={design.number - 1}">
+        <Icon name={icons.chevron_left}/>
+      </Link>
+    }
+    if design.number < last_number {
+      <Link label="Next panel" href="?panel={design.number + 1}">
+        <Icon name={icons.chevron_right}/>
+      </Link>
+    }
+    <Link label="All panels" href="?"><Icon name={icons.layout_grid}/></Link>
+  </header>
+}
+
+view Link(label: Str, children: view(), ...a) {
+  <a class="button ghost icon" aria-label={label} data-tip={label} ...>children()</a>
 }
