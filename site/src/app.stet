@@ -3,20 +3,21 @@ import router
 import storage
 import widgets/tooltips
 import ./designs/design { Number }
+import ./designs/project { Project }
 import ./views/parade { Parade }
 import ./views/session { session }
 import ./views/welcome { Welcome }
 import ./views/workshop { Workshop }
 
-// This is 0 until a panel has been opened.
+// This is 0 until a numbered panel has been opened.
 live latest = storage.slot("latest", 0, shows_notice: false)
 
 view Page() {
-  live number = Number.of(router.query("panel")?.to_int() else 0)
+  live project = Project.from_slug(router.query("panel") else "")
 
   <main class="dark">
-    if @number is some(number) {
-      <OpenPanel key={number} number={number}/>
+    if @project is some(project) {
+      <OpenPanel key={project.slug()} project={project}/>
     } else {
       <Welcome latest={Number.of(@latest.value)}/>
     }
@@ -24,11 +25,13 @@ view Page() {
   </main>
 }
 
-view OpenPanel(number: Number) {
-  live work = session(design.numbered(number))
+view OpenPanel(project: Project) {
+  live work = session(project)
   live is_parading = router.query("parade") is not none and not @work.bench.strokes.is_empty()
 
-  task remember { @latest.set(number) }
+  task remember {
+    if project is :numbered(number) { @latest.set(number) }
+  }
 
   if @is_parading { <Parade work={@work}/> } else { <Workshop work={@work}/> }
 }

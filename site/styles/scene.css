@@ -128,6 +128,14 @@
   background: var(--raised);
 }
 
+.thumbnail.blank {
+  display: grid;
+  place-items: center;
+  background: var(--cream);
+  color: var(--night);
+  font-size: 1.3rem;
+}
+
 .entry:hover .thumbnail {
   box-shadow: 0 0 0 2px var(--cream);
 }

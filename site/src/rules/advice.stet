@@ -5,6 +5,13 @@ import ./panel { Panel }
 import ./paper { Paper }
 import ./score { Target, is_right }
 
+const full_advice = "That's all of your guides. Remove one to draw it again, or join the parade."
+
+pub fn free_advice(bench: Bench) -> Text {
+  if bench.is_full() { return full_advice }
+  "There's no design here, and no judges. Try a few curves in different papers, and see where they meet."
+}
+
 pub fn advice(bench: Bench, target: Target) -> Text {
   if bench.strokes.is_empty() {
     return "Pick a paper, and draw a line down the middle of a shape of that color. A tap makes a dot."
@@ -12,9 +19,7 @@ pub fn advice(bench: Bench, target: Target) -> Text {
 
   (paper, count) =
     most_missed(bench.panel, target) else return "Not a cell out of place. Take it to the parade!"
-  if bench.is_full() {
-    return "That's all of your guides. Remove one to draw it again, or join the parade."
-  }
+  if bench.is_full() { return full_advice }
 
   if bench.strokes.all(stroke => stroke.paper == bench.strokes[0].paper) {
     return "Rows spread until they meet another color. Pick one, and draw on the other side of a border."

@@ -6,6 +6,7 @@ import ../art/growth { growth_between }
 import ../art/paint { Pose, paint_fringe }
 import ../art/sketch { paint_chalk_outline, paint_misses }
 import ../rules/panel { Panel }
+import ../rules/score { Target }
 import ../rules/vector { panel_size }
 import ./canvas { Canvas, Surface, prefers_stillness }
 import ./design_picture { DesignPicture }
@@ -14,9 +15,11 @@ import ./session { session }
 
 pub view Board(work: session) {
   <div class="board">
-    <DesignPicture design={work.design} class="underdrawing" aria-hidden="true"/>
+    if work.design is some(design) {
+      <DesignPicture design={design} class="underdrawing" aria-hidden="true"/>
+    }
     <FringeLayer panel={work.bench.panel}/>
-    <MarksLayer work={work}/>
+    if work.design is some(design) { <MarksLayer work={work} target={design.target}/> }
     <DrawingLayer work={work}/>
   </div>
 }
@@ -51,7 +54,7 @@ fn grow(surface: Surface, before: Fringe, after: Fringe) {
   }
 }
 
-view MarksLayer(work: session) {
+view MarksLayer(work: session, target: Target) {
   var surface: Surface? = none
 
   task paint {
@@ -61,8 +64,8 @@ view MarksLayer(work: session) {
 
     // While the panel is bare, the design itself shows through.
     if work.bench.strokes.is_empty() { return }
-    if work.aids.has(:misses) { paint_misses(pen, work.bench.panel, work.design.target) }
-    if work.aids.has(:outline) { paint_chalk_outline(pen, work.design.target) }
+    if work.aids.has(:misses) { paint_misses(pen, work.bench.panel, target) }
+    if work.aids.has(:outline) { paint_chalk_outline(pen, target) }
   }
 
   <Canvas surface={edit @surface} class="marks" aria-hidden="true"/>

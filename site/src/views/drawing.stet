@@ -42,7 +42,7 @@ pub view DrawingLayer(work: session) {
     on.pointercancel={if @drawer == event.id { interrupt() }}
     on.pointerleave={@tip = none}
   >
-    if work.aids.has(:hint) and work.design.stroke_in(work.paper) is some(stroke) {
+    if work.aids.has(:hint) and work.design?.stroke_in(work.paper) is some(stroke) {
       <g class="hint"><Cord path={stroke_path(stroke)} color={stroke.paper.color}/></g>
     }
     if work.singled_out is some(index) and work.bench.strokes.get(index) is some(stroke) {

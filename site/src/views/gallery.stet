@@ -24,13 +24,22 @@ pub view Gallery(around: Number) {
     </header>
     <div class="entries">
       for number in @first..=@last { <Entry key={number} number={number}/> }
+      <a
+        class="entry"
+        href="?panel=free"
+        aria-label="Free panel"
+        data-tip="Draw a design of your own"
+      >
+        <span class="thumbnail blank"><Icon name={icons.pencil}/></span>
+        "Free"
+      </a>
     </div>
   </nav>
 }
 
 view Entry(number: Number) {
   var design: Design? = none
-  live saved = storage.slot(key_for(number), Saved {})
+  live saved = storage.slot(key_for(:numbered(number)), Saved {})
   live best = @saved.value.best
   live name = "No. {number}, {motif_of(number).label}"
 

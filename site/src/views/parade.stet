@@ -1,6 +1,6 @@
 // The screen where a finished panel dances, and is judged.
 import icons { Icon }
-import ../designs/design { last_number }
+import ../designs/design { Design, last_number }
 import ../rules/geometry { cell_count }
 import ../rules/score { as_percent, ribbon_for }
 import ./design_picture { DesignPicture }
@@ -9,7 +9,28 @@ import ./scoreboard { goal }
 import ./session { session }
 
 pub view Parade(work: session) {
-  live number = work.design.number
+  <Scene panel={work.bench.panel} label="Your panel, dancing in the parade">
+    if work.design is some(design) {
+      <Verdict work={work} design={design}/>
+    } else {
+      <p class="kicker">"Free panel"</p>
+      <h1 class="award">"A design all your own"</h1>
+    }
+    <div class="choices">
+      if work.design is some(design) and design.number < last_number {
+        <a class="button primary" href="?panel={design.number + 1}">
+          "Next panel" <Icon name={icons.arrow_right}/>
+        </a>
+      } else {
+        <a class="button primary" href="?">"All panels"</a>
+      }
+      <a class="button" href="?panel={work.slug}" autofocus>"Keep working"</a>
+    </div>
+  </Scene>
+}
+
+view Verdict(work: session, design: Design) {
+  live ribbon = ribbon_for(work.right)
 
   task judge {
     restart on work.right
@@ -17,29 +38,13 @@ pub view Parade(work: session) {
     work.keep_best()
   }
 
-  <Scene panel={work.bench.panel} label="Your panel, dancing in the parade">
-    <p class="kicker">"No. {@number} · {work.design.motif.label}"</p>
-    <Verdict work={work}/>
-    <div class="choices">
-      if @number < last_number {
-        <a class="button primary" href="?panel={@number + 1}" autofocus>
-          "Next panel" <Icon name={icons.arrow_right}/>
-        </a>
-      }
-      <a class="button" href="?panel={@number}">"Keep working"</a>
-    </div>
-  </Scene>
-}
-
-view Verdict(work: session) {
-  live ribbon = ribbon_for(work.right)
-
+  <p class="kicker">"No. {design.number} · {design.motif.label}"</p>
   <h1 class="award award-{@ribbon?.name else "none"}">
     <Icon name={if @ribbon is none { icons.drum } else { icons.award }}/>
     {@ribbon?.label else "A good rush"}
   </h1>
   <div class="verdict">
-    <DesignPicture design={work.design} class="design" role="img" aria-label="The design"/>
+    <DesignPicture design={design} class="design" role="img" aria-label="The design"/>
     <div>
       <p class="percent">{as_percent(work.right)}</p>
       <p class="cells">"{work.right.with_commas()} of {cell_count.with_commas()} cells"</p>

@@ -1,6 +1,6 @@
 // The state of the work on one panel, which the workshop's views share.
 import storage
-import ../designs/design { Design }
+import ../designs/project { Project }
 import ../rules/bench { Bench }
 import ../rules/paper { Paper }
 import ../rules/score { score }
@@ -18,12 +18,14 @@ pub table Aid | label: Str | tip: Str {
   hint        | "Hint"     | "Show the designer's own guide for this paper"
 }
 
-pub helper session(given: Design) {
-  pub live design = given
-  live saved = storage.slot(key_for(given.number), Saved {}, on.outside_change: follow_other_tab())
+pub helper session(project: Project) {
+  pub live slug = project.slug()
+  pub live design = project.design()
+  pub live papers: List<Paper> = @design?.papers() else Paper.all
+  live saved = storage.slot(key_for(project), Saved {}, on.outside_change: follow_other_tab())
   pub var bench = Bench(@saved.value.strokes)
-  pub var paper = given.papers()[0]
-  pub var fold = given.motif.fold
+  pub var paper = @papers[0]
+  pub var fold = @design?.motif.fold else Fold.six
   pub var aids: List<Aid> = [:outline]
 
   // This is the line that's being drawn, if there is one.
@@ -32,7 +34,7 @@ pub helper session(given: Design) {
   // This is the guide whose button the player is pointing at, which is picked out on the board.
   pub var singled_out: Size? = none
 
-  pub live right = score(@bench.panel, given.target)
+  pub live right = if @design is some(design) { score(@bench.panel, design.target) } else { 0 }
   pub live best = @saved.value.best
 
   pub fn choose_paper(chosen: Paper) { @paper = chosen }

@@ -12,7 +12,7 @@ const flick = [xy(60, 32), xy(61, 20), xy(67, 13), xy(76, 12)]
 pub view PaperPicker(work: session) {
   <fieldset class="papers">
     <legend>"Paper " <span>{work.paper.label}</span></legend>
-    for paper in work.design.papers() {
+    for paper in work.papers {
       <button
         class="plain swatch"
         style.background-color={paper.color}

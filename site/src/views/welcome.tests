@@ -40,3 +40,17 @@ test "there's nothing after the last panel" {
   tab.click("All panels")
   expect tab.texts(css(".gallery h2")) == ["Panels 991 to 999"] and tab.is_disabled("Later panels")
 }
+
+test "the free panel has every paper and no score, and is kept like the others" {
+  tab = open_workshop(address: "/")
+  tab.click("Free panel")
+  expect tab.count(css(".swatch")) == 10 and tab.count(css(".percent")) == 0
+  draw(tab, :green, [(50, 50)])
+  tab.reload()
+  wait(300ms)
+  expect paper_shown(tab, ".fringe", 20, 20) == Paper.green
+  tab.click("Join the parade")
+  expect tab.texts(css("h1")) == ["A design all your own"]
+  tab.click("All panels")
+  expect tab.is_visible("Start fringing")
+}

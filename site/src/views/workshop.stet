@@ -2,24 +2,25 @@
 import icons { Icon }
 import router
 import ../designs/design { Design, last_number }
-import ../rules/advice { advice }
+import ../rules/advice { advice, free_advice }
 import ./board { Board }
 import ./scoreboard { Scoreboard }
 import ./session { session }
 import ./tools { AidPicker, FoldPicker, GuideList, PaperPicker }
 
 pub view Workshop(work: session) {
-  live next_step = advice(work.bench, work.design.target)
+  live next_step =
+    work.design.map(design => advice(work.bench, design.target)) else free_advice(work.bench)
 
   <div class="workshop">
     <Heading design={work.design}/>
-    <Scoreboard design={work.design} right={work.right}/>
+    if work.design is some(design) { <Scoreboard design={design} right={work.right}/> }
     <Board work={work}/>
     <div class="tools">
       <PaperPicker work={work}/>
       <FoldPicker work={work}/>
       <GuideList work={work}/>
-      <AidPicker work={work}/>
+      if work.design is not none { <AidPicker work={work}/> }
       <p class="advice" role="status">
         if work.trace?.is_out_of_cord() == true {
           "That's the end of the cord, so let go to lay it."
@@ -30,7 +31,7 @@ pub view Workshop(work: session) {
       <button
         class="primary join"
         disabled={work.bench.strokes.is_empty()}
-        on.click={router.push("?panel={work.design.number}&parade")}
+        on.click={router.push("?panel={work.slug}&parade")}
       >
         <Icon name={icons.drum}/>"Join the parade"
       </button>
@@ -38,21 +39,25 @@ pub view Workshop(work: session) {
   </div>
 }
 
-view Heading(design: Design) {
+view Heading(design: Design?) {
   <header>
-    <h1><small>"No. {design.number}"</small> " {design.motif.label}"</h1>
-    if design.number > 1 {
-      <Link label="Previous panel" href="?panel={design.number - 1}">
-        <Icon name={icons.chevron_left}/>
-      </Link>
-    }
-    if design.number < last_number {
-      <Link label="Next panel" href="?panel={design.number + 1}">
-        <Icon name={icons.chevron_right}/>
-      </Link>
+    if design is some(shown) {
+      <h1><small>"No. {shown.number}"</small> " {shown.motif.label}"</h1>
+      <Neighbors number={shown.number}/>
+    } else {
+      <h1>"Free panel"</h1>
     }
     <Link label="All panels" href="?"><Icon name={icons.layout_grid}/></Link>
   </header>
+}
+
+view Neighbors(number: Int) {
+  if number > 1 {
+    <Link label="Previous panel" href="?panel={number - 1}"><Icon name={icons.chevron_left}/></Link>
+  }
+  if number < last_number {
+    <Link label="Next panel" href="?panel={number + 1}"><Icon name={icons.chevron_right}/></Link>
+  }
 }
 
 view Link(label: Str, children: view(), ...a) {
