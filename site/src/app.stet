@@ -15,14 +15,12 @@ live latest = storage.slot("latest", 0, shows_notice: false)
 view Page() {
   live project = Project.from_slug(router.query("panel") else "")
 
-  <main class="dark">
-    if @project is some(project) {
-      <OpenPanel key={project.slug()} project={project}/>
-    } else {
-      <Welcome latest={Number.of(@latest.value)}/>
-    }
-    <tooltips.Tooltips/>
-  </main>
+  if @project is some(project) {
+    <OpenPanel key={project.slug()} project={project}/>
+  } else {
+    <Welcome latest={Number.of(@latest.value)}/>
+  }
+  <tooltips.Tooltips/>
 }
 
 view OpenPanel(project: Project) {

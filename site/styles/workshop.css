@@ -73,6 +73,7 @@ legend {
 
 .drawing {
   cursor: crosshair;
+  outline: none;
   touch-action: none;
   user-select: none;
 }
@@ -288,6 +289,40 @@ legend {
 .cross svg {
   width: 12px;
   height: 12px;
+}
+
+.drawing:focus-visible {
+  outline: 3px solid var(--cream);
+  outline-offset: 3px;
+}
+
+.help {
+  width: 38rem;
+}
+
+.help h1 {
+  outline: none;
+}
+
+.help > * + * {
+  margin-top: 1rem;
+}
+
+.help ul {
+  display: grid;
+  gap: 0.5rem;
+  margin-bottom: 1.5rem;
+  padding-left: 1.1rem;
+}
+
+.help .shortcuts {
+  display: block;
+  columns: 10.5rem;
+  column-gap: 1.5rem;
+}
+
+.help .shortcuts > * {
+  break-inside: avoid;
 }
 
 @media (max-width: 760px), (orientation: portrait) {

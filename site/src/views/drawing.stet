@@ -1,5 +1,5 @@
-// The top layer of the board, which hears the pointer and shows the line that it's drawing.
-import ../rules/vector { Vector, panel_size, xy }
+// The top layer of the board, which hears the pointer and the keys, and shows the line being drawn.
+import ../rules/vector { Vector, center, panel_size, xy }
 import ./paths { stroke_path, svg_path }
 import ./session { session }
 
@@ -9,7 +9,7 @@ pub view DrawingLayer(work: session) {
   var tip: Vector? = none
 
   fn press(event: PointerEvent) {
-    if event.button != 0 or work.trace is not none { return }
+    if event.button != 0 or (@drawer else event.id) != event.id { return }
     @drawer = event.id
     work.begin_line(position_of(event))
   }
@@ -25,6 +25,28 @@ pub view DrawingLayer(work: session) {
     work.finish_line()
   }
 
+  // The keys draw in straight runs, from one pinned corner to the next.
+  fn press_key(event: KeyEvent) {
+    if @drawer is not none or event.ctrl or event.meta or event.alt { return }
+    spot = @tip else center
+    if arrow(event.key) is some(way) {
+      @tip = (spot + way * (if event.shift { 0.5 } else { 2.0 })).kept_on_panel()
+    } else if event.key is " " | "Enter" and not event.repeat {
+      @tip = spot
+      if work.trace is none { work.begin_line(spot) } else { work.extend_line(spot, false) }
+      if event.key == "Enter" { work.finish_line() }
+    } else {
+      return
+    }
+
+    event.prevent_default()
+  }
+
+  fn leave() {
+    @tip = none
+    if @drawer is none { work.cancel_line() }
+  }
+
   fn interrupt() {
     @drawer = none
     work.cancel_line()
@@ -34,13 +56,16 @@ pub view DrawingLayer(work: session) {
     class="drawing"
     class.full={work.bench.is_full()}
     viewBox="0 0 {panel_size} {panel_size}"
-    role="img"
+    role="application"
+    tabindex="0"
     aria-label="Your panel"
     on.pointerdown={press(event)}
     on.pointermove={move(event)}
     on.pointerup={lift(event)}
     on.pointercancel={if @drawer == event.id { interrupt() }}
     on.pointerleave={@tip = none}
+    on.keydown={press_key(event)}
+    on.blur={leave()}
   >
     if work.aids.has(:hint) and work.design?.stroke_in(work.paper) is some(stroke) {
       <g class="hint"><Cord path={stroke_path(stroke)} color={stroke.paper.color}/></g>
@@ -49,11 +74,20 @@ pub view DrawingLayer(work: session) {
       <Cord path={stroke_path(stroke)} color={stroke.paper.color}/>
     }
     if work.trace is some(trace) {
-      <Cord path={svg_path(trace.path, work.fold)} color={work.paper.color}/>
+      loose_end = if @drawer is none and @tip is some(tip) { [tip].list() } else { [] }
+      <Cord path={svg_path(trace.path + loose_end, work.fold)} color={work.paper.color}/>
     } else if @tip is some(tip) and not work.bench.is_full() {
-      <g class="tip"><Cord path={svg_path([tip], work.fold)} color={work.paper.color}/></g>
+      <Cord path={svg_path([tip], work.fold)} color={work.paper.color}/>
     }
   </svg>
+}
+
+table arrow(key: Str) -> Vector? {
+  "ArrowLeft"  => xy(-1, 0)
+  "ArrowRight" => xy(1, 0)
+  "ArrowUp"    => xy(0, -1)
+  "ArrowDown"  => xy(0, 1)
+  else         => none
 }
 
 fn position_of(event: PointerEvent) -> Vector { xy(event.x, event.y) * (panel_size / event.width) }

@@ -10,11 +10,11 @@ import ./canvas { Canvas, Surface, prefers_stillness }
 const still_seconds = 20.0
 
 pub view Scene(panel: Panel, label: Str, children: view()) {
-  <div class="scene">
+  <main class="scene">
     <Street/>
     <Dancer panel={panel} label={label}/>
     <div class="billing">children()</div>
-  </div>
+  </main>
 }
 
 view Street() {

@@ -1,19 +1,28 @@
 // The screen where a panel is made.
 import icons { Icon }
 import router
+import widgets/shortcuts
+import ./commands { commands_for, run }
+import ./help { Help }
 import ../designs/design { Design, last_number }
 import ../rules/advice { advice, free_advice }
 import ./board { Board }
 import ./scoreboard { Scoreboard }
 import ./session { session }
-import ./tools { AidPicker, FoldPicker, GuideList, PaperPicker }
+import ./tools { AidPicker, FoldPicker, GuideList, PaperPicker, Tool }
 
 pub view Workshop(work: session) {
+  var shows_help = false
+  var listener = shortcuts.Listener()
+  live commands = commands_for(work)
   live next_step =
     work.design.map(design => advice(work.bench, design.target)) else free_advice(work.bench)
 
-  <div class="workshop">
-    <Heading design={work.design}/>
+  <main
+    class="workshop"
+    on.keydown={if @listener.press(event, @commands) is some(shortcut) { run(work, shortcut) }}
+  >
+    <Heading design={work.design} on.help={@shows_help = true}/>
     if work.design is some(design) { <Scoreboard design={design} right={work.right}/> }
     <Board work={work}/>
     <div class="tools">
@@ -36,10 +45,13 @@ pub view Workshop(work: session) {
         <Icon name={icons.drum}/>"Join the parade"
       </button>
     </div>
-  </div>
+    if @shows_help {
+      <Help commands={@commands} on.close={@shows_help = false}/>
+    }
+  </main>
 }
 
-view Heading(design: Design?) {
+view Heading(design: Design?, on.help) {
   <header>
     if design is some(shown) {
       <h1><small>"No. {shown.number}"</small> " {shown.motif.label}"</h1>
@@ -48,6 +60,7 @@ view Heading(design: Design?) {
       <h1>"Free panel"</h1>
     }
     <Link label="All panels" href="?"><Icon name={icons.layout_grid}/></Link>
+    <Tool label="How to play" on.click={on.help()}><Icon name={icons.circle_question_mark}/></Tool>
   </header>
 }
 

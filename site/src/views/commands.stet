@@ -1,0 +1,37 @@
+// The workshop's keyboard shortcuts.
+import widgets/shortcuts { Command }
+import ../rules/paper { Paper }
+import ./session { Aid, session }
+
+pub type Shortcut = undo | redo | cancel | paper(Paper) | toggle(Aid)
+
+pub fn commands_for(work: session) -> List<Command<Shortcut>> {
+  var commands = [
+    Command { id: Shortcut.undo, label: "Undo", keys: "mod+z" },
+    Command { id: Shortcut.redo, label: "Redo", keys: "mod+shift+z" },
+    Command { id: Shortcut.cancel, label: "Drop the line", keys: "escape" },
+  ].list()
+
+  if work.design is not none {
+    commands.push(Command { id: :toggle(:outline), label: "Outline", keys: "o" })
+    commands.push(Command { id: :toggle(:misses), label: "Misses", keys: "m" })
+    commands.push(Command { id: :toggle(:hint), label: "Hint", keys: "h" })
+  }
+
+  for index, paper in work.papers {
+    commands.push(Command { id: :paper(paper), label: paper.label, keys: "{(index + 1) % 10}" })
+  }
+
+  commands
+}
+
+pub fn run(work: session, shortcut: Shortcut) {
+  match shortcut {
+    // While a line is being drawn, that's the thing to undo.
+    :undo if work.trace is none => work.change(:undo)
+    :undo | :cancel => work.cancel_line()
+    :redo => work.change(:redo)
+    :paper(paper) => work.choose_paper(paper)
+    :toggle(aid) => work.toggle(aid)
+  }
+}

@@ -1,0 +1,66 @@
+import test_tabs { BrowserTab, css, role }
+import ../helpers { board, cells_for, cells_shown, drag, draw, open_workshop }
+
+with test_tabs
+
+fn press_often(tab: BrowserTab, key: Str, times: Int) {
+  for _ in 0..times { tab.press(key) }
+}
+
+test "shortcuts work before anything has the focus" {
+  tab = open_workshop()
+  tab.press("3")
+  tab.press("h")
+  expect tab.attribute("Aqua", "aria-pressed") == "true" and tab.count(css(".hint")) == 1
+}
+
+test "guides can be drawn with the keys alone" {
+  tab = open_workshop()
+  tab.press_in("No repeat", "enter")
+  tab.press_in(board(), "enter")
+  tab.press("2")
+  press_often(tab, "left", 2)
+  tab.press("space")
+  tab.press("shift+down")
+  tab.press("up")
+  expect tab.attribute(css(".cord"), "d") == "M46.0,50.0 46.0,48.5h0"
+  tab.press("escape")
+  tab.press("down")
+  tab.press("shift+up")
+  tab.press("enter")
+
+  // There's a red dot at 50 across, and a gold one at 46.
+  expect cells_shown(tab) == cells_for(1, (column, _) => if column < 48 { :gold } else { :red })
+}
+
+test "a line that the keys began is dropped when the focus leaves" {
+  tab = open_workshop()
+  tab.press_in(board(), "space")
+  tab.press("tab")
+  expect tab.count(css(".cord")) == 0 and tab.is_disabled("Undo")
+}
+
+test "in the middle of a drag, Escape and Undo drop only that line" {
+  tab = open_workshop()
+  draw(tab, :gold, [(50, 30)])
+  for key in ["escape", "ctrl+z"] {
+    drag(tab, [(10, 10), (20, 20)])
+    tab.press(key)
+    tab.point_at(board(), 30, 30)
+    tab.pointer_up()
+    expect tab.texts(css(".guides h2")) == ["Guides 1 of 8"]
+  }
+
+  tab.press("ctrl+z")
+  expect tab.texts(css(".guides h2")) == ["Guides 0 of 8"]
+  tab.press("ctrl+shift+z")
+  expect tab.texts(css(".guides h2")) == ["Guides 1 of 8"]
+}
+
+test "the help gives the judges' marks, and Escape closes it" {
+  tab = open_workshop()
+  tab.click("How to play")
+  expect tab.has_text(role(:dialog), "Third place takes 70%, Second place takes 80%")
+  tab.press("escape")
+  expect tab.count(role(:dialog)) == 0
+}
