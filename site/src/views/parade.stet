@@ -1,5 +1,7 @@
 // The screen where a finished panel dances, and is judged.
 import icons { Icon }
+import storage
+import ../art/band { play_music }
 import ../designs/design { Design, last_number }
 import ../rules/geometry { cell_count }
 import ../rules/score { as_percent, ribbon_for }
@@ -25,8 +27,27 @@ pub view Parade(work: session) {
         <a class="button primary" href="?">"All panels"</a>
       }
       <a class="button" href="?panel={work.slug}" autofocus>"Keep working"</a>
+      <Drums/>
     </div>
   </Scene>
+}
+
+view Drums() {
+  live is_on = storage.slot("drums", true, shows_notice: false)
+
+  task play {
+    run while @is_on.value
+
+    await play_music()
+  }
+
+  <button class="ghost" on.click={@is_on.set(not @is_on.value)}>
+    if @is_on.value {
+      <Icon name={icons.volume_2}/> "Hush the drums"
+    } else {
+      <Icon name={icons.volume_x}/> "Play the drums"
+    }
+  </button>
 }
 
 view Verdict(work: session, design: Design) {

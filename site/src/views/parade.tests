@@ -72,3 +72,12 @@ test "the parade ends if another tab clears the panel" {
   other.click("Clear the panel")
   expect parade.is_disabled("Join the parade")
 }
+
+test "the drums stay hushed for the next parade" {
+  tab = open_parade(0)
+  wait(500ms)
+  tab.click("Hush the drums")
+  tab.reload()
+  tab.click("Play the drums")
+  expect tab.is_visible("Hush the drums")
+}
