@@ -1,6 +1,7 @@
 // The address says which screen is open: the welcome, `?panel=3` or `?panel=3&parade`.
 import router
 import storage
+import widgets/toasts
 import widgets/tooltips
 import ./designs/design { Number }
 import ./designs/project { Project }
@@ -21,6 +22,7 @@ view Page() {
     <Welcome latest={Number.of(@latest.value)}/>
   }
   <tooltips.Tooltips/>
+  <toasts.ToastList/>
 }
 
 view OpenPanel(project: Project) {

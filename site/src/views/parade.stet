@@ -1,6 +1,9 @@
 // The screen where a finished panel dances, and is judged.
+import browser
 import icons { Icon }
 import storage
+import widgets/toasts
+import ../art/portrait { portrait_of }
 import ../art/band { play_music }
 import ../designs/design { Design, last_number }
 import ../rules/geometry { cell_count }
@@ -27,9 +30,21 @@ pub view Parade(work: session) {
         <a class="button primary" href="?">"All panels"</a>
       }
       <a class="button" href="?panel={work.slug}" autofocus>"Keep working"</a>
+      <button class="ghost" on.click={await save_picture(work)}>
+        <Icon name={icons.download}/>"Save a picture"
+      </button>
       <Drums/>
     </div>
   </Scene>
+}
+
+fn save_picture(work: session) {
+  name = "paper-fringe-{work.slug}.png"
+  if await portrait_of(work.bench.panel) is some(picture) {
+    Files.download(File([picture], name, type: "image/png"))
+  } else {
+    toasts.show("This browser couldn't make the picture.", kind: :error)
+  }
 }
 
 view Drums() {

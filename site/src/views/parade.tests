@@ -1,5 +1,5 @@
 import json
-import test_tabs { BrowserTab, TestColor, css, wait }
+import test_tabs { BrowserTab, TestColor, becomes_true, css, wait }
 import ../designs/design { numbered }
 import ../helpers { cells_for, cells_shown, draw, open_workshop, paper_shown }
 import ../rules/paper { Paper }
@@ -80,4 +80,16 @@ test "the drums stay hushed for the next parade" {
   tab.reload()
   tab.click("Play the drums")
   expect tab.is_visible("Hush the drums")
+}
+
+test "the panel can be saved as a large picture" {
+  tab = open_parade(0)
+  tab.click("Save a picture")
+  expect becomes_true(10s, () => tab.downloads().size == 1)
+  picture = tab.downloads()[0]
+  expect picture.name == "paper-fringe-1.png" and picture.body[1..4] == "PNG".bytes
+
+  // These are its width and height. A picture with no fringe in it would pack into a few KB.
+  expect picture.body.be32(16) == 1600 and picture.body.be32(20) == 1600
+  expect picture.body.size > 500_000
 }
