@@ -48,3 +48,9 @@ p {
     background: var(--line);
   }
 }
+
+@media (min-width: 1600px) and (min-height: 960px) {
+  html {
+    font-size: 120%;
+  }
+}

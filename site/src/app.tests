@@ -64,3 +64,11 @@ test "the right button doesn't draw" {
   tab.right_click(board())
   expect cells_shown(tab) == "0 of 10,000 cells"
 }
+
+test "nothing that's pressed at random breaks the page" {
+  set_time_limit(180s)
+  tab = open_workshop()
+  tab.set_reduced_motion(true)
+  draw(tab, :gold, [(50, 40), (50, 10)])
+  tab.run_random_steps(60)
+}

@@ -22,10 +22,12 @@
 .workshop h1 {
   flex: 1;
   font-size: 1.5rem;
+  line-height: 1.1;
   white-space: nowrap;
 }
 
 .workshop h1 small {
+  display: block;
   color: var(--gold);
   font-size: 0.9rem;
 }
@@ -325,9 +327,47 @@ legend {
   break-inside: avoid;
 }
 
+/* In a short window the tools close up, and the board stays in view if they still have to scroll. */
+@media (max-height: 760px) and (min-width: 761px) and (orientation: landscape) {
+  .workshop {
+    row-gap: 0.5rem;
+  }
+
+  .board {
+    position: sticky;
+    top: 1.25rem;
+  }
+
+  .scoreboard {
+    grid-template-columns: 7.25rem 1fr;
+  }
+
+  .scoreboard h2,
+  .aids legend {
+    position: absolute;
+    clip-path: inset(50%);
+  }
+
+  .tools {
+    gap: 0.6rem;
+  }
+
+  .swatch {
+    height: 2.1rem;
+  }
+
+  .advice {
+    min-height: 2.8em;
+  }
+
+  .join {
+    height: 2.75rem;
+  }
+}
+
 @media (max-width: 760px), (orientation: portrait) {
   .workshop {
-    --board: min(100vw - 2rem, max(20rem, 60dvh));
+    --board: min(100vw - 2rem, max(22rem, 60dvh));
 
     grid-template: "header" "score" "board" "tools" / var(--board);
     gap: 0.9rem;

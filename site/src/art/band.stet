@@ -1,6 +1,6 @@
 // Plays the parade's music, with sounds that are made on the spot.
-import ./rhythm { Instrument, beats_a_second, ticks_a_beat }
 import browser
+import ./rhythm { Instrument, beats_a_second, ticks_a_beat }
 
 const tick_seconds = 1.0 / (beats_a_second * F64(ticks_a_beat))
 
@@ -16,10 +16,10 @@ data Voice { wave: OscillatorType, from: F64, to: F64, volume: F64, seconds: F64
 // A cowbell is two notes that don't agree, and a whistle is two that are close enough to warble.
 table voices(instrument: Instrument) -> List<Voice> {
   :bass_drum => [Voice { wave: :sine, from: 140, to: 45, volume: 0.45, seconds: 0.3 }]
-  :tom => [Voice { wave: :triangle, from: 260, to: 130, volume: 0.2, seconds: 0.16 }]
-  :low_bell => [steady(:square, 420, 0.022), steady(:square, 632, 0.018)]
+  :tom       => [Voice { wave: :triangle, from: 260, to: 130, volume: 0.2, seconds: 0.16 }]
+  :low_bell  => [steady(:square, 420, 0.022), steady(:square, 632, 0.018)]
   :high_bell => [steady(:square, 562, 0.022), steady(:square, 845, 0.018)]
-  :whistle => [steady(:sine, 2650, 0.03), steady(:sine, 2690, 0.03)]
+  :whistle   => [steady(:sine, 2650, 0.03), steady(:sine, 2690, 0.03)]
 }
 
 fn steady(wave: OscillatorType, pitch: F64, volume: F64) -> Voice {

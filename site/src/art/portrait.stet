@@ -1,9 +1,9 @@
 // A large picture of a panel, to keep.
+import browser
 import ../rules/panel { Panel }
 import ../rules/vector { panel_size }
 import ./fringe { fringe_of }
 import ./paint { paint_fringe }
-import browser
 
 const pixels = 1600.0
 

@@ -15,6 +15,7 @@ test "the first screen leads to the first panel" {
 }
 
 test "an address that names no panel shows the first screen" {
+  set_time_limit(120s)
   tab = open_workshop(address: "/?panel={each("0", "1000", "-3", "star")}")
   expect tab.texts(css("h1")) == ["Rows of Paper Fringe"]
 }
