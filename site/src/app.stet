@@ -27,11 +27,19 @@ view Page() {
 
 view OpenPanel(project: Project) {
   live work = session(project)
-  live is_parading = router.query("parade") is not none and not @work.bench.strokes.is_empty()
+  live wants_parade = router.query("parade") is not none
+  live is_bare = @work.bench.strokes.is_empty()
+
+  // Otherwise the address would send the panel off to the parade at its first guide.
+  task turn_back {
+    run while @wants_parade and @is_bare
+
+    router.replace("?panel={project.slug()}")
+  }
 
   task remember {
     if project is :numbered(number) { @latest.set(number) }
   }
 
-  if @is_parading { <Parade work={@work}/> } else { <Workshop work={@work}/> }
+  if @wants_parade and not @is_bare { <Parade work={@work}/> } else { <Workshop work={@work}/> }
 }

@@ -8,6 +8,7 @@
   grid-template-rows: minmax(100dvh, auto);
   justify-content: center;
   isolation: isolate;
+  outline: none;
 }
 
 .street {

@@ -1,4 +1,4 @@
-import test_tabs { css }
+import test_tabs { css, wait }
 import ../helpers { board, open_workshop }
 
 with test_tabs
@@ -20,5 +20,17 @@ test "the whole workshop shows at once on a small laptop" {
   tab.resize(1366, 640)
   for box in [tab.bounding_box(board()), tab.bounding_box("Join the parade")] {
     expect box.y >= 0.0 and box.y + box.height <= 640.0
+  }
+}
+
+test "on a phone, each screen opens at its top" {
+  set_time_limit(120s)
+  tab = open_workshop()
+  tab.resize(360, 560)
+  tab.tap(board())
+  for step in ["Join the parade", "Keep working", "All panels", "Free panel"] {
+    tab.click(step)
+    wait(300ms)
+    expect tab.bounding_box(css("main")).y == 0.0
   }
 }

@@ -29,7 +29,7 @@ pub view Parade(work: session) {
       } else {
         <a class="button primary" href="?">"All panels"</a>
       }
-      <a class="button" href="?panel={work.slug}" autofocus>"Keep working"</a>
+      <a class="button" href="?panel={work.slug}">"Keep working"</a>
       <button class="ghost" on.click={await save_picture(work)}>
         <Icon name={icons.download}/>"Save a picture"
       </button>

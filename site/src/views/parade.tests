@@ -22,6 +22,10 @@ fn sample(tab: BrowserTab) -> List<TestColor> {
 test "a bare panel can't parade, even by its address" {
   tab = open_workshop(address: "/?panel=1&parade")
   expect tab.is_disabled("Join the parade")
+
+  // Nor does its first guide send it off.
+  draw(tab, :red, [(50, 50)])
+  expect tab.is_enabled("Join the parade")
 }
 
 test "a perfect panel wins the top ribbon, and dances in its own colors" {

@@ -10,7 +10,7 @@ import ./canvas { Canvas, Surface, prefers_stillness }
 const still_seconds = 20.0
 
 pub view Scene(panel: Panel, label: Str, children: view()) {
-  <main class="scene">
+  <main class="scene" tabindex="-1" autofocus>
     <Street/>
     <Dancer panel={panel} label={label}/>
     <div class="billing">children()</div>
