@@ -135,3 +135,12 @@ pub fn Panel.paper_at(self, cell: Cell) -> Paper? {
   source = try @sources.get(cell)
   @guides[source.guide].paper
 }
+
+// The rule above leans on `is_less`, so this says what must never happen without it. A guide that
+// runs through the middle of a cell loses that cell only to an earlier one that does too.
+pub proof fn keeps_its_own_cells(panel: Panel, cell: Cell, index: Size, segment: Segment) {
+  require index < panel.guides.size and panel.guides[index].segments.has(segment)
+  require gap(middle_of(cell), segment).top == 0
+  claim panel.sources[cell].guide <= index
+  claim gap(middle_of(cell), panel.sources[cell].segment).top == 0
+}
