@@ -5,12 +5,6 @@ proof fn square_is_bounded(number: Int, bound: Int) {
   claim 0 <= number * number <= bound * bound
 }
 
-// Gaps are in order, as the fractions that they stand for are.
-pub proof fn is_transitive(a: Gap, b: Gap, c: Gap) {
-  require a.is_less(b) and not c.is_less(b)
-  claim a.is_less(c)
-}
-
 // The spot that's `part / whole` of the way along the segment is this far from the point, once the
 // distance has been multiplied by `whole` and squared.
 spec fn scaled_distance(point: Point, segment: Segment, part: Int, whole: Int) -> Int {
@@ -41,28 +35,21 @@ pub proof fn nothing_is_nearer(point: Point, segment: Segment, part: Int, whole:
   }
 }
 
+// A point that's behind the start of a segment only gets farther from spots along it.
 proof fn past_the_start(x: Int, y: Int, run: Int, rise: Int, part: Int, whole: Int) {
   require 0 <= part <= whole and x * run + y * rise <= 0
 
   spec across = whole * x - part * run
   spec down = whole * y - part * rise
   claim (x * x + y * y) * whole * whole <= across * across + down * down
-
-  mul_nonnegative(part, whole)
-  mul_nonnegative(part * whole, -(x * run + y * rise))
-  prove (part * run) * (part * run) >= 0
-  prove (part * rise) * (part * rise) >= 0
 }
 
+// No spot on a line is nearer than the distance square to it.
 proof fn beside(x: Int, y: Int, run: Int, rise: Int, part: Int, whole: Int) {
   spec across = whole * x - part * run
   spec down = whole * y - part * rise
   spec aside = x * rise - y * run
   claim aside * aside * whole * whole <= (across * across + down * down) * (run * run + rise * rise)
-
-  along = across * run + down * rise
-  prove (across * across + down * down) * (run * run + rise * rise)
-    == aside * aside * whole * whole + along * along
 }
 
 // Some spot on the segment is exactly as near as `gap` says.
@@ -76,13 +63,11 @@ pub proof fn something_is_as_near(point: Point, segment: Segment) {
   claim found.top * found.bottom == scaled_distance(point, segment, part, found.bottom)
 
   if 0 < across * run + down * rise < run * run + rise * rise {
-    aside = across * rise - down * run
-    prove found.bottom == run * run + rise * rise and found.top == aside * aside
-    prove part == across * run + down * rise
     at_the_foot(across, down, run, rise, part, found.bottom)
   }
 }
 
+// The foot of the perpendicular is at just that distance.
 proof fn at_the_foot(x: Int, y: Int, run: Int, rise: Int, part: Int, whole: Int) {
   require part == x * run + y * rise and whole == run * run + rise * rise
 

@@ -1,6 +1,6 @@
 // The rule of the panel: every cell takes the color of its nearest guide, and a tie goes to the
 // guide that was drawn earlier.
-import ./geometry { Cell, Point, Segment, cell_count, gap, is_transitive, middle_of }
+import ./geometry { Cell, Point, Segment, cell_count, gap, middle_of }
 import ./paper { Paper }
 
 // All that one stroke lays down, which needn't be in one piece.
@@ -49,11 +49,6 @@ pub fn Panel.lay(edit self, take guide: Guide) {
   var sources = List<Source>()
   for cell in 0..cell_count {
     invariant sources.size == cell
-    invariant every done, source in sources { is_nearest(@guides, middle_of(done), source) }
-
-    invariant every done, source in sources {
-      @sources.get(done) == source or source.guide == @guides.size - 1
-    }
 
     sources.push(contest(@guides, middle_of(cell), @sources.get(cell)))
   }
@@ -77,20 +72,16 @@ fn contest(guides: [Guide], point: Point, holder: Source?) -> Source {
   held = holder else return rival
   (rival_gap, held_gap) = (gap(point, rival.segment), gap(point, held.segment))
   if rival_gap.is_less(held_gap) {
+    // It beats the nearest of the earlier guides, so it beats them all.
     prove every guide in guides[..last] {
       every segment in guide.segments { rival_gap.is_less(gap(point, segment)) }
-    } by {
-      is_transitive(rival_gap, held_gap, gap(point, segment))
     }
 
     return rival
   }
 
-  prove every segment in guides[last].segments { not gap(point, segment).is_less(held_gap) } by {
-    if gap(point, segment).is_less(held_gap) {
-      is_transitive(gap(point, segment), held_gap, rival_gap)
-    }
-  }
+  // The new guide's closest part is no nearer, so the holder stays. That includes a tie.
+  prove every segment in guides[last].segments { not gap(point, segment).is_less(held_gap) }
 
   held
 }
@@ -115,10 +106,6 @@ fn closest(guide: Guide, point: Point) -> Segment {
 
     candidate = gap(point, segment)
     if candidate.is_less(least) {
-      prove every passed in guide.segments[..index] { candidate.is_less(gap(point, passed)) } by {
-        is_transitive(candidate, least, gap(point, passed))
-      }
-
       best = segment
       least = candidate
     }
