@@ -79,3 +79,11 @@ test "a full panel takes no more guides until one is removed" {
   draw(tab, :aqua, [(20, 20)])
   expect tab.is_visible("Remove guide 8, Aqua")
 }
+
+test "removing a guide from the middle keeps the others in order" {
+  tab = open_workshop()
+  draw_two_uprights(tab)
+  draw(tab, :blue, [(90, 90)])
+  tab.click("Remove guide 2, Gold")
+  expect tab.is_visible("Remove guide 1, Aqua") and tab.is_visible("Remove guide 2, Blue")
+}
