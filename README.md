@@ -58,7 +58,8 @@ The brief leaves some things open, and they're settled like this:
 
 ### What's only tested
 
-- Where the middle of each cell is, how a drag becomes a stroke, and where its repeats go.
+- Where the middle of each cell is, and the one line that compares two fractions. The claims use both.
+- How a drag becomes a stroke, and where its repeats go.
 - That Undo and Redo bring back the right strokes.
 - That the designer's own strokes score 100%, which is tried for the first nine designs.
 - All that the page shows. Page tests draw with a mouse, fingers and keys, and read back the figures
