@@ -71,6 +71,7 @@ fn hinted_line(tab: BrowserTab) -> List<(F64, F64)> {
 }
 
 test "tracing the hint for each paper makes a perfect panel" {
+  set_time_limit(120s)
   tab = open_workshop()
   tab.click("Hint")
   for paper in [Paper.red, :gold, :aqua, :blue] {

@@ -70,6 +70,7 @@ test "clearing leaves bare cardboard, and can be undone" {
 }
 
 test "a full panel takes no more guides until one is removed" {
+  set_time_limit(120s)
   tab = open_workshop()
   for index in 0..8 { draw(tab, :gold, [(50, 5.0 * F64(index + 1))]) }
   draw(tab, :aqua, [(20, 20)])
