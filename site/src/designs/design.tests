@@ -1,3 +1,4 @@
+import crc { crc32 }
 import ../rules/score { score }
 
 const first_designs = 2 * motif_count
@@ -25,3 +26,33 @@ test "a number always gives the same design, and its motif comes back changed" {
 }
 
 test "the last design can be made" { expect numbered(last_number).motif == :mask }
+
+// Saved guides and best scores are measured against the designs, so a design must never change.
+// This has a fingerprint for each, in order, with a round of motifs on each line. If one differs,
+// mend the code and not the file.
+const fingerprints: [u8] = embed "fingerprints.txt"
+
+// It covers the hints, and the paper in every cell.
+fn fingerprint(design: Design) -> Text {
+  var text: Text = design.motif.name
+  for stroke in design.strokes {
+    text.add(" {stroke.paper.name} {stroke.fold.name}")
+    for point in stroke.points { text.add(" {point.x},{point.y}") }
+  }
+
+  for paper in design.target { text.add(" {paper.name}") }
+  crc32(0, text).hex(8)
+}
+
+test "every design is just as it was first published" {
+  set_time_limit(120s)
+  published = fingerprints.utf8_lossy().lines().flat_map(line => line.words().list())
+  expect published.size == last_number
+
+  var changed = List<Int>()
+  for number in each(1..=motif_count)..=last_number by motif_count {
+    if fingerprint(numbered(number)) != published[number - 1] { changed.push(number) }
+  }
+
+  expect changed == []
+}
