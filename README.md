@@ -39,6 +39,8 @@ The brief leaves some things open, and they're settled like this:
 - A panel with no guides is bare cardboard. It scores 0, and can't parade.
 - A stroke is tidied into straight runs between points that are half a cell apart at the finest, and
   its repeats are rounded to the same grid. That's the guide, and it's shown as a beaded cord.
+- A repeat that lands just halfway between two points takes the one that's anticlockwise about the
+  middle. So in half cells, three turns repeat a dot at (100, 1) at (186, 149) and (14, 150).
 - A stroke's repeats are all one guide. One that's turned past the edge still counts from there.
 - A stroke can be 500 cells long.
 

@@ -1,9 +1,8 @@
 // What the player draws, and the guide that it becomes once it has been repeated round the panel.
-import math { tau }
 import ./geometry { Point, Segment, steps_across }
 import ./panel { Guide }
 import ./paper { Paper }
-import ./vector { Vector, center, position_of, xy }
+import ./repeat { Turn, mirrored, turned }
 
 pub const most_points = 120
 
@@ -18,6 +17,8 @@ pub table Fold | label: Str         | turns: Int | is_mirrored: Bool {
   eight        | "Eight turns"      | 8          | false
 }
 
+fn Fold.has(self, turn: Turn) -> Bool { turn.degrees * @turns % 360 == 0 }
+
 pub data Stroke { paper: Paper, fold: Fold, points: List<Point> }
   where 1 <= points.size <= most_points and points.all(is_on_panel)
 
@@ -25,30 +26,19 @@ fn is_on_panel(point: Point) -> Bool {
   0 <= point.x <= steps_across and 0 <= point.y <= steps_across
 }
 
-// Every copy of the path, beginning with the path itself.
-pub fn Fold.copies(self, path: [Vector]) -> List<List<Vector>> {
-  var copies = List<List<Vector>>()
-  for turn in 0..@turns {
-    angle = tau * F64(turn) / F64(@turns)
-    turned = path.map(position => (position - center).turned(angle))
-    copies.push(turned.map(offset => center + offset))
-    if @is_mirrored {
-      copies.push(turned.map(offset => center + xy(-offset.x, offset.y)))
-    }
-  }
-
-  copies
-}
-
 // The copies all belong to one guide, so they share its place in the order that settles ties.
 pub fn Stroke.guide(self) -> Guide {
   claim result.paper == @paper
 
-  paths = @fold.copies(@points.map(position_of))
-  Guide {
-    paper: @paper,
-    segments: paths.flat_map(path => joined(path.map(spot => spot.nearest_point()))),
+  var segments = List<Segment>()
+  for turn in Turn.all {
+    if not @fold.has(turn) { continue }
+    path = @points.map(point => turned(point, turn))
+    segments.extend(joined(path))
+    if @fold.is_mirrored { segments.extend(joined(path.map(mirrored))) }
   }
+
+  Guide { paper: @paper, segments }
 }
 
 fn joined(points: [Point]) -> List<Segment> {

@@ -21,6 +21,16 @@ test "turns repeat a stroke evenly about the middle" {
   expect dots(:six, at(100, 0)).size == 6
 }
 
+test "a repeat that lands halfway between two points takes the one that's turned less far" {
+  // These land at a height of 149.5, on the way down the right side and on the way up the left.
+  expect dots(:three, at(100, 1)) == [at(100, 1), at(186, 149), at(14, 150)]
+
+  // Right beside the middle, every repeat lands halfway but the half turn.
+  expect dots(:three, at(101, 100)) == [at(101, 100), at(100, 101), at(99, 99)]
+  expect dots(:six, at(100, 99))
+    == [at(100, 99), at(101, 99), at(101, 100), at(100, 101), at(99, 101), at(99, 100)]
+}
+
 test "a corner that's turned past the edge isn't squashed" {
   expect dots(:eight, at(0, 0))[..4] == [at(0, 0), at(100, -41), at(200, 0), at(241, 100)]
 }
