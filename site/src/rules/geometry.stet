@@ -21,6 +21,10 @@ pub type Coordinate = Int where -overhang <= it <= steps_across + overhang
 
 pub data Point { x: Coordinate, y: Coordinate }
 
+pub fn is_on_panel(point: Point) -> Bool {
+  0 <= point.x <= steps_across and 0 <= point.y <= steps_across
+}
+
 // A segment whose ends are the same point is a dot.
 pub data Segment { from: Point, to: Point }
 

@@ -2,7 +2,7 @@
 //
 // It's all in whole numbers, so a point that lands halfway between two others is seen to, and a
 // rule picks its side.
-import ./geometry { Point, steps_across }
+import ./geometry { Point, is_on_panel, steps_across }
 
 const middle = steps_across / 2
 
@@ -33,7 +33,9 @@ pub table Turn | degrees: Int | cos: Int       | sin: Int {
 // The nearest point to where this one lands. Of two that are as near, it's the one that's turned
 // less far. The numbered designs rest on that choice.
 pub fn turned(point: Point, turn: Turn) -> Point {
-  require 0 <= point.x <= steps_across and 0 <= point.y <= steps_across
+  require is_on_panel(point)
+  claim never panics
+  claim is_landing(result, point, turn)
 
   (across, down) = (point.x - middle, point.y - middle)
   (x, y) = (across * turn.cos - down * turn.sin, across * turn.sin + down * turn.cos)
@@ -42,8 +44,32 @@ pub fn turned(point: Point, turn: Turn) -> Point {
   Point { x: middle + rounded(x, y > 0), y: middle + rounded(y, x < 0) }
 }
 
+// `found` is within half a step of the exact spot each way, and it's only as far off as that if
+// it's anticlockwise of the spot.
+spec fn is_landing(found: Point, point: Point, turn: Turn) -> Bool {
+  x = (point.x - 100) * turn.cos - (point.y - 100) * turn.sin
+  y = (point.x - 100) * turn.sin + (point.y - 100) * turn.cos
+  (right, below) = ((found.x - 100) * billion - x, (found.y - 100) * billion - y)
+  (2 * right.abs() < billion or (2 * right.abs() == billion and (right > 0) == (y > 0)))
+    and (2 * below.abs() < billion or (2 * below.abs() == billion and (below > 0) == (x < 0)))
+}
+
 fn rounded(billionths: Int, is_half_rounded_up: Bool) -> Int {
   (billionths + billion / 2 - (if is_half_rounded_up { 0 } else { 1 })).floor_div(billion)
 }
 
-pub fn mirrored(point: Point) -> Point { Point { x: steps_across - point.x, y: point.y } }
+pub fn mirrored(point: Point) -> Point {
+  claim result.x - 100 == 100 - point.x and result.y == point.y
+
+  Point { x: steps_across - point.x, y: point.y }
+}
+
+// Rounding favors no side of the panel: turning a point that's a quarter of the way round gives a
+// point that's a quarter of the way round.
+pub proof fn favors_no_side(point: Point, turn: Turn) {
+  require is_on_panel(point)
+
+  spec found = turned(point, turn)
+  claim turned(Point { x: 200 - point.y, y: point.x }, turn)
+    == Point { x: 200 - found.y, y: found.x }
+}
