@@ -3,10 +3,10 @@
 // A design is itself a panel, fringed from guides that the player isn't shown. So a perfect match
 // is always possible.
 import random { Rng }
+import ../rules/bench { Bench, Strokes }
 import ../rules/geometry { cell_count }
-import ../rules/panel { Panel }
 import ../rules/paper { Paper }
-import ../rules/score { Target }
+import ../rules/score { Target, score }
 import ../rules/stroke { Stroke }
 import ../rules/trace { Trace }
 import ../rules/vector { center }
@@ -18,11 +18,16 @@ pub const last_number = 999
 
 pub type Number = Int where 1 <= it <= last_number
 
-pub data Design { number: Number, motif: Motif, strokes: List<Stroke>, target: Target }
+pub data Design { number: Number, motif: Motif, strokes: Strokes, target: Target }
 
 // A number always gives the same design. The motifs come round in turn, the first time in their
 // usual colors.
 pub fn numbered(number: Number) -> Design {
+  // A player who lays the designer's strokes gets every cell right, and has guides enough to.
+  claim every bench: Bench {
+    if bench.strokes == result.strokes { score(bench.panel, result.target) == cell_count }
+  }
+
   var rng = random.new(number)
   motif = motif_of(number)
   curves = curves_of(motif, edit rng)
@@ -59,8 +64,7 @@ fn stroke_along(curve: Curve, paper: Paper, motif: Motif) -> Stroke {
   trace.stroke(paper, motif.fold)
 }
 
-fn target_of(strokes: [Stroke]) -> Target {
-  var panel = Panel()
-  panel.set_guides(strokes.map(stroke => stroke.guide()))
+fn target_of(strokes: Strokes) -> Target {
+  panel = Bench(strokes).panel
   List.filled_by(cell_count, cell => panel.paper_at(cell) else panic("every motif has a curve"))
 }

@@ -1,5 +1,5 @@
 import crc { crc32 }
-import ../rules/score { score }
+import ../rules/panel { Panel }
 
 const first_designs = 2 * motif_count
 

@@ -43,7 +43,7 @@ pub fn Bench.can_redo(self) -> Bool { @history.can_redo() }
 
 // Does nothing if the panel has all the guides that it may.
 pub fn Bench.add(edit self, stroke: Stroke) {
-  claim @strokes == if old @is_full() { old @strokes } else { old @strokes + [stroke] }
+  claim @strokes == if old @strokes.size == 8 { old @strokes } else { old @strokes + [stroke] }
 
   if not @is_full() { @change_to(@strokes + [stroke]) }
 }

@@ -7,7 +7,7 @@ proof fn square_is_bounded(number: Int, bound: Int) {
 
 // The spot that's `part / whole` of the way along the segment is this far from the point, once the
 // distance has been multiplied by `whole` and squared.
-spec fn scaled_distance(point: Point, segment: Segment, part: Int, whole: Int) -> Int {
+pub spec fn scaled_distance(point: Point, segment: Segment, part: Int, whole: Int) -> Int {
   across = whole * (point.x - segment.from.x) - part * (segment.to.x - segment.from.x)
   down = whole * (point.y - segment.from.y) - part * (segment.to.y - segment.from.y)
   across * across + down * down
@@ -75,4 +75,10 @@ proof fn at_the_foot(x: Int, y: Int, run: Int, rise: Int, part: Int, whole: Int)
   spec down = whole * y - part * rise
   spec aside = x * rise - y * run
   claim aside * aside * whole == across * across + down * down
+}
+
+// The cell in each column and row has its middle half a cell in from its top left corner.
+pub proof fn cells_go_row_by_row(column: Int, row: Int) {
+  require 0 <= column < 100 and 0 <= row < 100
+  claim middle_of(100 * row + column) == Point { x: 2 * column + 1, y: 2 * row + 1 }
 }

@@ -1,6 +1,8 @@
 // The rule of the panel: every cell takes the color of its nearest guide, and a tie goes to the
 // guide that was drawn earlier.
-import ./geometry { Cell, Point, Segment, cell_count, gap, middle_of }
+import ./geometry {
+  Cell, Point, Segment, cell_count, gap, middle_of, nothing_is_nearer, scaled_distance,
+}
 import ./paper { Paper }
 
 // All that one stroke lays down, which needn't be in one piece.
@@ -130,4 +132,33 @@ pub proof fn keeps_its_own_cells(panel: Panel, cell: Cell, index: Size, segment:
   require gap(middle_of(cell), segment).top == 0
   claim panel.sources[cell].guide <= index
   claim gap(middle_of(cell), panel.sources[cell].segment).top == 0
+}
+
+// This is the rule again, without `is_less`. Take any spot at all on any guide, `part / whole` of
+// the way along a segment. It's no nearer to a cell than the cell's own guide is, and it's farther
+// if it's on an earlier guide.
+pub proof fn no_spot_is_nearer(
+  panel: Panel,
+  cell: Cell,
+  index: Size,
+  segment: Segment,
+  part: Int,
+  whole: Int,
+) {
+  require index < panel.guides.size and panel.guides[index].segments.has(segment)
+  require 0 <= part <= whole and whole > 0
+
+  spec own = gap(middle_of(cell), panel.sources[cell].segment)
+  spec distance = scaled_distance(middle_of(cell), segment, part, whole)
+  claim own.top * whole * whole <= distance * own.bottom
+  claim if index < panel.sources[cell].guide { own.top * whole * whole < distance * own.bottom }
+
+  nothing_is_nearer(middle_of(cell), segment, part, whole)
+}
+
+// The guides alone decide the colors, however a panel came by them. So saved work comes back the
+// same.
+pub proof fn guides_decide_colors(first: Panel, second: Panel, cell: Cell) {
+  require first.guides == second.guides
+  claim first.paper_at(cell) == second.paper_at(cell)
 }

@@ -55,5 +55,11 @@ pub fn ribbon_for(right: Score) -> Ribbon? {
 }
 
 pub fn next_ribbon(right: Score) -> Ribbon? {
+  claim match result {
+    some(next) => right < next.least
+      and every other: Ribbon { other.least <= right or next.least <= other.least }
+    none => every other: Ribbon { other.least <= right }
+  }
+
   Ribbon.all.first_where(ribbon => right < ribbon.least)
 }
