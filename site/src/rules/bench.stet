@@ -5,6 +5,9 @@ import ./stroke { Stroke }
 
 pub const most_guides = 8
 
+// Any change can be undone, so this is more than anyone could make.
+const most_steps = 1_000_000_000
+
 // They're in the order that they were drawn.
 pub type Strokes = List<Stroke> where it.size <= most_guides
 
@@ -15,6 +18,7 @@ pub type Bench {
 }
   // Whatever has been added, removed or undone, the panel is fringed from just these strokes.
   claim is_fringed_from(@panel, @strokes)
+  claim @history.max_steps == most_steps
 
 spec fn is_fringed_from(panel: Panel, strokes: [Stroke]) -> Bool {
   panel.guides.size == strokes.size
@@ -26,7 +30,7 @@ pub fn Bench.new(take strokes: Strokes) -> Bench {
 
   var panel = Panel()
   refringe(edit panel, strokes)
-  Bench { strokes, panel, history: History<Strokes>.new() }
+  Bench { strokes, panel, history: History<Strokes>.new(max_steps: most_steps) }
 }
 
 fn refringe(edit panel: Panel, strokes: [Stroke]) {
@@ -44,6 +48,7 @@ pub fn Bench.can_redo(self) -> Bool { @history.can_redo() }
 // Does nothing if the panel has all the guides that it may.
 pub fn Bench.add(edit self, stroke: Stroke) {
   claim @strokes == if old @strokes.size == 8 { old @strokes } else { old @strokes + [stroke] }
+  claim if old @strokes.size < 8 { undone(self).strokes == old @strokes }
 
   if not @is_full() { @change_to(@strokes + [stroke]) }
 }
@@ -51,22 +56,28 @@ pub fn Bench.add(edit self, stroke: Stroke) {
 pub fn Bench.remove(edit self, index: Size) {
   require index < @strokes.size
   claim @strokes == (old @strokes)[..index] + (old @strokes)[index + 1..]
+  claim undone(self).strokes == old @strokes
 
   @change_to(@strokes[..index] + @strokes[index + 1..])
 }
 
 pub fn Bench.clear(edit self) {
   claim @strokes.is_empty()
+  claim if not (old @strokes).is_empty() { undone(self).strokes == old @strokes }
 
   if not @strokes.is_empty() { @change_to([]) }
 }
 
 pub fn Bench.undo(edit self) {
+  claim if old @can_undo() { redone(self).strokes == old @strokes }
+
   @history.undo(edit @strokes)
   refringe(edit @panel, @strokes)
 }
 
 pub fn Bench.redo(edit self) {
+  claim if old @can_redo() { undone(self).strokes == old @strokes }
+
   @history.redo(edit @strokes)
   refringe(edit @panel, @strokes)
 }
@@ -74,4 +85,15 @@ pub fn Bench.redo(edit self) {
 fn Bench.change_to(edit self, take strokes: Strokes) {
   @history.record(replace(edit @strokes, strokes))
   refringe(edit @panel, @strokes)
+}
+
+// These two let a claim say what Undo or Redo would do next.
+fn undone(take bench: Bench) -> Bench {
+  bench.undo()
+  bench
+}
+
+fn redone(take bench: Bench) -> Bench {
+  bench.redo()
+  bench
 }

@@ -36,3 +36,58 @@ test "clearing can be undone and redone, and a new stroke ends the redoing" {
   bench.add(spot(:gold, 9))
   expect not bench.can_redo()
 }
+
+test "the first change can still be undone after a thousand more" {
+  var bench = Bench([spot(:red, 50)])
+  bench.clear()
+  for _ in 0..500 {
+    bench.add(spot(:blue, 90))
+    bench.clear()
+  }
+
+  for _ in 0..1001 { bench.undo() }
+  expect papers(bench) == [Paper.red] and not bench.can_undo()
+}
+
+type Step = add(Paper, u8) | remove(u8) | clear | undo | redo
+type Steps = List<Step> where it.size <= 30
+
+test "a bench agrees with a plain list of its versions" (steps: Steps) {
+  // It starts nearly full, so that a few steps reach the limit.
+  var strokes = List.filled_by(6, index => spot(Paper.all[index], u8(30 * index)))
+  var bench = Bench(strokes), versions = [strokes].list(), now = 0
+  for step in steps {
+    match step {
+      :add(paper, x) => {
+        bench.add(spot(paper, x))
+        if strokes.size < 8 { strokes.push(spot(paper, x)) }
+      }
+      :remove(index) => if index < strokes.size {
+        bench.remove(index)
+        strokes.remove(index)
+      }
+      :clear => {
+        bench.clear()
+        strokes.clear()
+      }
+      :undo => {
+        bench.undo()
+        now = max(now - 1, 0)
+      }
+      :redo => {
+        bench.redo()
+        now = min(now + 1, versions.size - 1)
+      }
+    }
+
+    if step is :undo | :redo {
+      strokes = versions[now]
+    } else if strokes != versions[now] {
+      now += 1
+      versions = versions[..now] + [strokes]
+    }
+
+    expect bench.strokes == strokes
+    expect (bench.can_undo(), bench.can_redo()) == (now > 0, now < versions.size - 1)
+  }
+}
