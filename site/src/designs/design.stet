@@ -65,6 +65,12 @@ fn stroke_along(curve: Curve, paper: Paper, motif: Motif) -> Stroke {
 }
 
 fn target_of(strokes: Strokes) -> Target {
+  claim every bench: Bench {
+    if bench.strokes == strokes {
+      every cell in 0..cell_count { bench.panel.paper_at(cell) == result[cell] }
+    }
+  }
+
   panel = Bench(strokes).panel
   List.filled_by(cell_count, cell => panel.paper_at(cell) else panic("every motif has a curve"))
 }
