@@ -1,7 +1,8 @@
 // These compare what's painted with the cells, over the whole panel.
 import json
 import test_tabs { BrowserTab, TestColor, becomes_true, css, wait }
-import ../art/helpers as pictures { Picture, expect_fringe, read_png }
+import ../art/helpers as pictures { Picture, expect_fringe, is_on_border, looks_like, read_png }
+import ../designs/design { numbered }
 import ../helpers { open_workshop }
 import ../rules/bench { Bench }
 import ../rules/helpers as points { at }
@@ -28,6 +29,21 @@ fn open_with(strokes: [Stroke]) -> BrowserTab {
   tab
 }
 
+// Positions on a square canvas are in hundredths of its width.
+data Square { tab: BrowserTab, target: Text, scale: F64 }
+
+fn square(tab: BrowserTab, selector: Str) -> Square {
+  Square { tab, target: css(selector), scale: tab.bounding_box(css(selector)).width / 100.0 }
+}
+
+fn Square.color_at(self, x: F64, y: F64) -> TestColor {
+  @tab.color_at(@target, x * @scale, y * @scale)
+}
+
+fn Square.color_in(self, cell: Int) -> TestColor {
+  @color_at(F64(cell % 100) + 0.5, F64(cell / 100) + 0.5)
+}
+
 fn saved_picture(tab: BrowserTab) -> Picture {
   tab.click("Join the parade")
   tab.click("Save a picture")
@@ -41,4 +57,82 @@ test "the saved picture is the player's own panel, in every cell and every paper
   picture = saved_picture(open_with(strokes))
   expect_fringe(Bench(strokes).panel, (x, y) => picture.color_at(x, y))
   expect picture.is_opaque()
+}
+
+test "every cell of the board shows its paper, once the rows have grown over a removed guide" {
+  set_time_limit(300s)
+  strokes = sampler([:white, :green, :black, :orange, :blue])
+  tab = open_with([Stroke { paper: :pink, fold: :six, points: [at(100, 30)] }] + strokes)
+  wait(3s)
+  tab.click("Remove guide 1, Pink")
+  wait(3s)
+  board = square(tab, ".fringe")
+  expect_fringe(Bench(strokes).panel, (x, y) => board.color_at(x, y))
+}
+
+test "the dancer carries the player's own panel, in every cell" {
+  set_time_limit(300s)
+  strokes = sampler([:red, :aqua, :purple, :green, :gold])
+  tab = open_with(strokes)
+  tab.set_reduced_motion(true)
+  tab.click("Join the parade")
+  wait(500ms)
+
+  // Standing still, the panel is upright and 56 wide. Its frame hides the very edge.
+  dancer = square(tab, ".dancer")
+  expect_fringe(Bench(strokes).panel, (x, y) => {
+    dancer.color_at(22.0 + 0.56 * x.clamp(0.95, 99.05), 21.0 + 0.56 * y.clamp(0.95, 99.05))
+  })
+}
+
+// Counts the spots that are more red than blue, in the square where two cords cross at the middle.
+fn red_spots(color_at: fn(F64, F64) -> TestColor) -> Int {
+  spots =
+    [-0.45, 0.0, 0.45].flat_map(x => [-0.45, 0.0, 0.45].map(y => color_at(50.0 + x, 50.0 + y)))
+  spots.count(pixel => pixel.r > pixel.b)
+}
+
+test "where two cords cross, the earlier lies on top" {
+  set_time_limit(180s)
+
+  // They cross between beads, whose glints are white.
+  across = Stroke { paper: :red, fold: :single, points: [at(54, 100), at(150, 100)] }
+  down = Stroke { paper: :blue, fold: :single, points: [at(100, 54), at(100, 150)] }
+  (strokes, red) = each(([across, down], 9), ([down, across], 0))
+  tab = open_with(strokes)
+  wait(3s)
+  board = square(tab, ".fringe")
+  expect red_spots((x, y) => board.color_at(x, y)) == red
+  picture = saved_picture(tab)
+  expect red_spots((x, y) => picture.color_at(x, y)) == red
+}
+
+test "the design that's shown is the one that's scored, in every cell off its outline" {
+  set_time_limit(300s)
+  target = numbered(17).target
+  design = square(open_workshop(address: "/?panel=17"), ".underdrawing")
+  var wrong = List<Int>()
+  for cell, paper in target {
+    if is_on_border(cell, other => target[other]) { continue }
+    if not looks_like(design.color_in(cell), paper) { wrong.push(cell) }
+  }
+
+  expect wrong == []
+}
+
+test "just the wrong cells are dotted as misses, each in the color that it should be" {
+  set_time_limit(300s)
+  strokes = sampler([:blue, :aqua, :red, :aqua, :gold])
+  tab = open_with(strokes)
+  tab.click("Outline")
+  tab.click("Misses")
+  (marks, panel) = (square(tab, ".marks"), Bench(strokes).panel)
+  var wrong = List<Int>()
+  for cell, paper in numbered(1).target {
+    pixel = marks.color_in(cell)
+    is_true = if panel.paper_at(cell) == paper { pixel.a == 0 } else { looks_like(pixel, paper) }
+    if not is_true { wrong.push(cell) }
+  }
+
+  expect wrong == []
 }
