@@ -28,6 +28,14 @@ pub data Fringe {
 }
 
 pub fn fringe_of(panel: Panel) -> Fringe {
+  // The painter is handed each cell's own paper, for its backing and for its tuft.
+  claim every cell in 0..cell_count { result.patch_at(cell)?.paper == panel.paper_at(cell) }
+  claim every row in result.rows {
+    every tuft in row { panel.paper_at(tuft.cell) == tuft.paper }
+  }
+
+  claim result.guides == panel.guides
+
   offsets = List.filled_by(panel.sources.size, cell => offset_from_guide(panel, cell))
   patches = List.filled_by(offsets.size, cell => Patch {
     paper: panel.paper_at(cell) else panic("a panel with sources has no bare cell"),
@@ -87,9 +95,12 @@ fn tuft_in(cell: Cell, offset: Vector, row_distance: F64, patches: [Patch]) -> T
 fn trimmed_length(root: Vector, heading: Vector, start: Patch, patches: [Patch]) -> F64 {
   var length = 2.0 * trim_step
   while length < tuft_length {
-    cell = cell_under(root + heading * length) else return tuft_length
-    is_past_seam = patches[cell].distance < start.distance + length - 1.2
-    if patches[cell].paper != start.paper or is_past_seam { break }
+    // A tuft can start off the panel and come onto it, where a guide is turned past the edge.
+    if cell_under(root + heading * length) is some(cell) {
+      is_past_seam = patches[cell].distance < start.distance + length - 1.2
+      if patches[cell].paper != start.paper or is_past_seam { break }
+    }
+
     length += trim_step
   }
 

@@ -36,8 +36,9 @@ pub fn is_on_border(cell: Cell, paper_in: fn(Cell) -> Paper?) -> Bool {
   false
 }
 
-// Looks at the middle of every cell. None may be bare, and each must show its own paper, unless it's
-// within a cell of a cord. Strands can overhang a border, but nine in ten cells there must be right.
+// Looks at the middle of every cell. None may be bare, and each must show its own paper, unless
+// it's within a cell of a cord. Strands can overhang a border, but nine in ten cells there must be
+// right.
 pub fn expect_fringe(panel: Panel, color_at: fn(F64, F64) -> TestColor) {
   var wrong = List<(Int, Int)>(), bordering = 0, overhung = 0
   for cell, source in panel.sources {
