@@ -27,3 +27,9 @@ expect ribbon_for(6999) is none and next_ribbon(6999) == Ribbon.third
 expect ribbon_for(7000) == Ribbon.third and next_ribbon(7000) == Ribbon.second
 expect ribbon_for(9499) == Ribbon.first and next_ribbon(9499) == Ribbon.best
 expect ribbon_for(9500) == Ribbon.best and next_ribbon(9500) is none
+
+test "every score's percentage is exact" {
+  for right in 0..=10_000 {
+    expect as_percent(right) == "{(F64(right) / 100.0).to_fixed(2)}%"
+  }
+}

@@ -57,3 +57,22 @@ test "any moves make a stroke" (start: (i8, i8), moves: List<(i8, i8)>) {
   trace = traced(([start] + moves).map(((x, y)) => xy(F64(x), F64(y))))
   expect points_of(trace)[0] == at(2 * Int(start.0).clamp(0, 100), 2 * Int(start.1).clamp(0, 100))
 }
+
+type Drag = List<(u8, u8)> where 1 <= it.size <= 12
+
+test "a stroke follows its drag closely, from one end to the other" (drag: Drag) {
+  // These stay within 32 cells of the corner, so no drag runs out of cord.
+  path = drag.map(((x, y)) => xy(F64(x), F64(y)) / 8.0)
+  corners = points_of(traced(path)).map(position_of)
+
+  // Rounding moves a corner by under 0.36 of a cell, tidying by 0.25, and a tremble is under 0.8.
+  expect (corners[0] - path[0]).length() < 0.36
+  expect (corners[corners.size - 1] - path[path.size - 1]).length() < 1.16
+  for corner in corners { expect path.any(spot => (spot - corner).length() < 0.36) }
+  for spot in traced(path).path { expect distance_to(corners, spot) < 0.61 }
+}
+
+fn distance_to(corners: [Vector], spot: Vector) -> F64 {
+  runs = List.filled_by(corners.size, index => (corners[max(index - 1, 0)], corners[index]))
+  runs.map(((from, to)) => spot.away_from(from, to).length()).min() else panic("there's a corner")
+}

@@ -1,5 +1,5 @@
-import test_tabs { css, wait }
-import ../helpers { cells_for, cells_shown, draw, open_workshop, paper_shown }
+import test_tabs { BrowserTab, css, wait }
+import ../helpers { cells_for, cells_shown, drag, draw, open_workshop, paper_shown }
 import ../rules/paper { Paper }
 
 with test_tabs
@@ -44,4 +44,79 @@ test "drawing goes on when the storage is full" {
   draw(tab, :red, [(50, 50)])
   draw(tab, :gold, [(50, 30)])
   expect tab.texts(css(".guides h2")) == ["Guides 2 of 8"]
+}
+
+test "guides that couldn't be saved aren't swapped for older ones that were" {
+  tab = open_workshop()
+  draw(tab, :red, [(50, 50)])
+  tab.set_storage_full(true)
+  draw(tab, :gold, [(50, 30)])
+  draw(tab, :aqua, [(30, 25)])
+  tab.click("Remove guide 2, Gold")
+  expect tab.is_visible("Remove guide 1, Red") and tab.is_visible("Remove guide 2, Aqua")
+}
+
+test "two tabs that are drawing at the same time both keep their line" {
+  (first, second) = (open_workshop(), open_workshop())
+  second.click("Gold")
+  drag(first, [(50, 50), (50, 45)])
+  drag(second, [(50, 30), (50, 10)])
+  second.pointer_up()
+  first.pointer_up()
+  for tab in [first, second] {
+    expect tab.is_visible("Remove guide 1, Gold") and tab.is_visible("Remove guide 2, Red")
+  }
+}
+
+test "a best score is kept, even by a tab that missed the news of it" {
+  tab = open_workshop()
+  tab.store(:local, "panel-1", `{"strokes":[],"best":9000}`, is_heard: false)
+  draw(tab, :gold, [(50, 50)])
+  tab.click("Join the parade")
+  tab.reload()
+  expect tab.is_visible("Your best is 90.00%")
+}
+
+// The first version of the page wrote these, and gave them the score below.
+const earlier_strokes: List<Text> = [
+  `{"paper":"black","fold":"single","points":[{"x":103,"y":95},{"x":105,"y":90}]}`,
+  `{"paper":"orange","fold":"mirror","points":[{"x":105,"y":81},{"x":114,"y":79}]}`,
+  `{"paper":"red","fold":"cross","points":[{"x":107,"y":67},{"x":123,"y":68}]}`,
+  `{"paper":"gold","fold":"three","points":[{"x":109,"y":53},{"x":132,"y":57}]}`,
+  `{"paper":"pink","fold":"five","points":[{"x":111,"y":39},{"x":141,"y":46}]}`,
+  `{"paper":"black","fold":"six","points":[{"x":113,"y":25},{"x":150,"y":35}]}`,
+  `{"paper":"orange","fold":"eight","points":[{"x":115,"y":11},{"x":159,"y":24}]}`,
+]
+
+test "work that was saved earlier still gets the score that it had" {
+  set_time_limit(120s)
+  tab = open_workshop(address: "/?panel=23")
+  tab.store(:local, "panel-23", "\{\"strokes\":[{earlier_strokes.join(",")}],\"best\":0\}")
+  expect cells_shown(tab) == "864 of 10,000 cells"
+}
+
+// Another tab saves a red dot while this one is frozen, and so doesn't hear of it.
+fn miss_a_red_dot(tab: BrowserTab) {
+  saved = `{"strokes":[{"paper":"red","fold":"single","points":[{"x":9,"y":9}]}],"best":0}`
+  tab.store(:local, "panel-1", saved, is_heard: false)
+}
+
+test "a tab that missed another's guide adds its own to it" {
+  tab = open_workshop()
+  miss_a_red_dot(tab)
+  draw(tab, :gold, [(50, 50)])
+  expect tab.is_visible("Remove guide 1, Red") and tab.is_visible("Remove guide 2, Gold")
+  tab.reload()
+  expect tab.is_visible("Remove guide 1, Red") and tab.is_visible("Remove guide 2, Gold")
+}
+
+test "a tab can't take away a guide that it hasn't shown" {
+  set_time_limit(120s)
+  tab = open_workshop()
+  draw(tab, :gold, [(50, 50)])
+  miss_a_red_dot(tab)
+  tab.click(each("Remove guide 1, Gold", "Clear the panel", "Undo"))
+  expect tab.is_visible("Remove guide 1, Red")
+  tab.reload()
+  expect tab.is_visible("Remove guide 1, Red")
 }
