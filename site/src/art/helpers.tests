@@ -36,17 +36,24 @@ pub fn is_on_border(cell: Cell, paper_in: fn(Cell) -> Paper?) -> Bool {
   false
 }
 
+// Strands are shaded, so where nine cells look just the same, there's only the backing.
+fn is_flat(pixels: [TestColor], cell: Cell) -> Bool {
+  0 < cell % 100 < 99 and 0 < cell / 100 < 99
+    and [-101, -100, -99, -1, 1, 99, 100, 101].all(step => pixels[cell + step] == pixels[cell])
+}
+
 // Looks at the middle of every cell. None may be bare, and each must show its own paper, unless
 // it's within a cell of a cord. Strands can overhang a border, but nine in ten cells there must be
 // right.
-pub fn expect_fringe(panel: Panel, color_at: fn(F64, F64) -> TestColor) {
+pub fn expect_fringe(panel: Panel, color_at: fn(F64, F64) -> TestColor, most_overhung: F64 = 0.03) {
+  pixels = List.filled_by(10_000, cell => color_at(F64(cell % 100) + 0.5, F64(cell / 100) + 0.5))
   var wrong = List<(Int, Int)>(), bordering = 0, overhung = 0
   for cell, source in panel.sources {
     (column, row) = (cell % 100, cell / 100)
-    pixel = color_at(F64(column) + 0.5, F64(row) + 0.5)
+    pixel = pixels[cell]
     is_right = looks_like(pixel, panel.guides[source.guide].paper)
     to_cord = gap(middle_of(cell), source.segment)
-    if pixel.a < 255 {
+    if pixel.a < 255 or is_flat(pixels, cell) {
       wrong.push((column, row))
     } else if to_cord.top <= 4 * to_cord.bottom {
       continue
@@ -59,7 +66,7 @@ pub fn expect_fringe(panel: Panel, color_at: fn(F64, F64) -> TestColor) {
   }
 
   expect panel.sources.size == 10_000 and wrong == []
-  expect 10 * overhung <= bordering
+  expect F64(overhung) <= most_overhung * F64(bordering)
 }
 
 pub type Picture { pub readonly width: Int, pub readonly height: Int, pixels: List<u8> }

@@ -1,13 +1,16 @@
 // These compare what's painted with the cells, over the whole panel.
 import json
 import test_tabs { BrowserTab, TestColor, becomes_true, css, wait }
+import ../art/color { color_of }
 import ../art/helpers as pictures { Picture, expect_fringe, is_on_border, looks_like, read_png }
 import ../designs/design { numbered }
 import ../helpers { open_workshop }
 import ../rules/bench { Bench }
 import ../rules/helpers as points { at }
+import ../rules/panel { Guide }
 import ../rules/paper { Paper }
 import ../rules/stroke { Stroke }
+import ../rules/vector { position_of, xy }
 import ./saved { Saved }
 
 with test_tabs
@@ -17,7 +20,7 @@ fn sampler(papers: [Paper]) -> List<Stroke> {
   [
     Stroke { paper: papers[0], fold: :single, points: [at(14, 30), at(90, 52), at(60, 120)] },
     Stroke { paper: papers[1], fold: :single, points: [at(50, 8), at(38, 84)] },
-    Stroke { paper: papers[2], fold: :three, points: [at(112, 70)] },
+    Stroke { paper: papers[2], fold: :three, points: [at(112, 80)] },
     Stroke { paper: papers[3], fold: :mirror, points: [at(0, 150), at(45, 171), at(70, 200)] },
     Stroke { paper: papers[4], fold: :single, points: [at(150, 20), at(181, 45), at(160, 100)] },
   ]
@@ -51,12 +54,27 @@ fn saved_picture(tab: BrowserTab) -> Picture {
   read_png(tab.downloads()[0].body)
 }
 
+// A cord has a dark edge, which is looked for on both sides of the middle of each run.
+fn expect_cord(picture: Picture, guide: Guide) {
+  edge = color_of(guide.paper).lit(0.5)
+  for segment in guide.segments {
+    (from, to) = (position_of(segment.from), position_of(segment.to))
+    along = if from == to { xy(1, 0) } else { (to - from) / (to - from).length() }
+    for side in [-0.73, 0.73] {
+      spot = (from + to) / 2.0 + xy(-along.y, along.x) * side
+      pixel = picture.color_at(spot.x, spot.y)
+      expect "rgb({pixel.r} {pixel.g} {pixel.b})" == edge.css()
+    }
+  }
+}
+
 test "the saved picture is the player's own panel, in every cell and every paper" {
   set_time_limit(180s)
   strokes = sampler(Paper.all[each(0, 5)..])
   picture = saved_picture(open_with(strokes))
   expect_fringe(Bench(strokes).panel, (x, y) => picture.color_at(x, y))
   expect picture.is_opaque()
+  for stroke in strokes { expect_cord(picture, stroke.guide()) }
 }
 
 test "every cell of the board shows its paper, once the rows have grown over a removed guide" {
@@ -78,11 +96,17 @@ test "the dancer carries the player's own panel, in every cell" {
   tab.click("Join the parade")
   wait(500ms)
 
-  // Standing still, the panel is upright and 56 wide. Its frame hides the very edge.
+  // Standing still, the panel is upright and 56 wide. Its frame hides the very edge, and the ruffle
+  // blows more strands over the borders.
   dancer = square(tab, ".dancer")
-  expect_fringe(Bench(strokes).panel, (x, y) => {
-    dancer.color_at(22.0 + 0.56 * x.clamp(0.95, 99.05), 21.0 + 0.56 * y.clamp(0.95, 99.05))
-  })
+  expect_fringe(
+    Bench(strokes).panel,
+    (x, y) => dancer.color_at(
+      22.0 + 0.56 * x.clamp(0.95, 99.05),
+      21.0 + 0.56 * y.clamp(0.95, 99.05),
+    ),
+    most_overhung: 0.1,
+  )
 }
 
 // Counts the spots that are more red than blue, in the square where two cords cross at the middle.
