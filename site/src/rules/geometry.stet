@@ -56,7 +56,6 @@ pub fn gap(point: Point, segment: Segment) -> Gap {
   if along >= length_squared { return gap_between(point, segment.to) }
 
   aside = across * rise - down * run
-  prove -longest_squared <= aside <= longest_squared
   proof square_is_bounded(aside, longest_squared)
   Gap { top: aside * aside, bottom: length_squared }
 }

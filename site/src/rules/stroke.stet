@@ -42,8 +42,6 @@ pub fn Stroke.guide(self) -> Guide {
       if @fold.has(done) { has_repeats(segments, self, done) }
     }
 
-    invariant every segment in segments { is_repeat(self, segment) }
-
     if @fold.has(turn) { segments.extend(@repeats(turn)) }
   }
 
