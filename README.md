@@ -10,6 +10,7 @@ It's written in Stet, whose pages are experimental. It has been tried only in Ch
     stet run --watch                  # serves it at http://127.0.0.1:8080 (needs Node 22.15 or later)
     stet prove --thorough             # proves the claims
     stet test --thorough --scripts    # runs the tests (needs Chromium)
+    slow/designs-in-js.sh             # checks the designs in JavaScript too
     stet release                      # writes the site to site/dist
 
 ## How to play
@@ -19,7 +20,8 @@ It's written in Stet, whose pages are experimental. It has been tried only in Ch
 - **Repeat** mirrors or turns your stroke, and starts out as the design's own symmetry.
 - **Outline** traces the design, **Misses** dots the wrong cells, and **Hint** shows the designer's
   guide for the paper that you're holding. They cost nothing.
-- Press a guide's small picture to remove it. Any change can be undone until you leave the panel.
+- Press a guide's small picture to remove it. Any change can be undone until you leave the panel, or
+  another tab changes it.
 - **Join the parade** to be judged. Ribbons go to 70%, 80%, 90% and 95%.
 - Without a pointer, tab to the panel and use the arrows. Space pins a corner, and Enter ends a guide.
 
@@ -43,31 +45,56 @@ The brief leaves some things open, and they're settled like this:
   middle. So in half cells, three turns repeat a dot at (100, 1) at (186, 149) and (14, 150).
 - A stroke's repeats are all one guide. One that's turned past the edge still counts from there.
 - A stroke can be 500 cells long.
+- Where two cords cross, the earlier lies on top.
+- A numbered design never changes, since saved guides and best scores are measured against it.
+- Two tabs on one panel add to each other's guides. If a tab finds that it missed the other's work,
+  it catches up, and drops a removal, a clearing, an Undo or a Redo that was meant for what it showed.
 
 ### What's proved
 
-`stet prove` shows these for all inputs, in site/src/rules. They're about calls that return.
+`stet prove` shows these for all inputs. They're about calls that return.
 
 - From the first guide on, each of the 10,000 cells belongs to exactly one guide, and has its color.
-  No guide is nearer to the cell, and every earlier guide is farther.
-- The distance used is the true distance from a point to a segment.
+  No spot on any guide is nearer to the cell's middle, and all of every earlier guide is farther. The
+  distance used is the true distance from a point to a segment.
 - A guide that runs through the middle of a cell loses it only to an earlier one that does too, and a
-  new guide changes no cell but those that it takes.
+  new guide changes no cell but those that it takes. The same guides always give the same colors.
+- A guide has its stroke's paper, every run of the stroke just where it was drawn, every repeat of
+  those, and nothing else. The turns are evenly spaced, and a mirror image is exact. A turned corner
+  is the nearest point, with halfway settled as above. That's by a table of sines and cosines, which
+  is only tested.
 - After any adding, removing, clearing, undoing or redoing, the panel is fringed from just the
-  strokes that remain, in their order, and there are at most eight.
-- The score is the number of cells whose color is the design's. It's 10,000 only if all of them are,
-  and the ribbon is the highest that the score reaches.
+  strokes that remain, in their order. A stroke is added unless there are eight already.
+- Undo takes back the change that was just made, and Undo and Redo take each other back. Going back
+  several steps is only tested.
+- The score is the number of cells whose color is the design's. It's 10,000 just when all of them are.
+  The ribbon is the highest that the score reaches, and the next is the lowest that it doesn't.
+- In every design, the designer's own strokes score 10,000.
+- The painter is handed each cell's own paper, for its backing and its tuft. Painting is only tested.
 
 ### What's only tested
 
-- Where the middle of each cell is, and the one line that compares two fractions. The claims use both.
-- How a drag becomes a stroke, and where its repeats go.
-- That Undo and Redo bring back the right strokes.
-- That the designer's own strokes score 100%, which is tried for the first nine designs.
-- All that the page shows. Page tests draw with a mouse, fingers and keys, and read back the figures
-  and the canvases' colors. The score is by cells, and the picture follows them closely, but a
-  strand's tip can overhang a border by about a cell.
-- Saving, two tabs on one panel, small screens, and the setting for less motion.
+- The table of sines and cosines. Every point of the panel is turned by every angle, and compared
+  with a plain turn in floats.
+- That all 999 designs can be made, and stay as they are. site/src/designs/fingerprints.txt has a
+  fingerprint of each one's hints and cells.
+- How a drag becomes a stroke, and that the repeats shown while drawing are those that get laid.
+- Long runs of changes, Undo and Redo, against a plain list of versions.
+- Where the tufts go. On generated panels, no cell has two, and no tip reaches more than a cell past
+  a border.
+- The pictures. For a few panels, the middle of every cell is read back from the board, the dancer
+  standing still and the saved picture. None may be bare or the wrong color, except that a cord hides
+  the cells beside it, and strands may overhang 3% of the cells along borders, or 10% on the dancer.
+  The misses are read back in every cell, and the design in every cell off its outline. Growing and
+  dancing are looked at only in a few spots.
+- The rest of what the page shows, and that it hands the rules the right strokes. Page tests draw
+  with a mouse, fingers and keys, and read back the figures.
+- Saving, best scores, two tabs on one panel, small screens, and the setting for less motion. A
+  browser has no lock on what's saved, so if two tabs save within a few milliseconds, one change can
+  be lost.
+
+Saved work is checked as it's read. If it has more than eight strokes, or a point off the panel, the
+panel opens bare.
 
 Nobody has listened to the drums, and no test hears them. Speed was measured only without a GPU,
 where the parade ran at about 15 frames a second, nearly all of it spent filling pixels. With eight
@@ -77,7 +104,7 @@ of the longest scribbles, each turned eight times, removing a guide took about a
 
 | In site/src | What's there |
 |-|-|
-| rules/ | Distance, the panel, strokes, undo and the score. Start with panel.stet |
+| rules/ | Distance, the panel, strokes, repeats, undo and the score. Start with panel.stet |
 | designs/ | The motifs. A design is itself a panel, fringed from guides that are hidden |
 | art/ | Where the tufts go, and how they, the dancer and the street are painted. Also the music |
 | views/ | The three screens, and session.stet, which has the state of the open panel |
