@@ -38,7 +38,8 @@ pub fn is_on_border(cell: Cell, paper_in: fn(Cell) -> Paper?) -> Bool {
 
 // Strands are shaded, so where nine cells look just the same, there's only the backing.
 fn is_flat(pixels: [TestColor], cell: Cell) -> Bool {
-  0 < cell % 100 < 99 and 0 < cell / 100 < 99
+  0 < cell % 100 < 99
+    and 0 < cell / 100 < 99
     and [-101, -100, -99, -1, 1, 99, 100, 101].all(step => pixels[cell + step] == pixels[cell])
 }
 

@@ -65,8 +65,8 @@ pub helper session(project: Project) {
     @trace = none
     @singled_out = none
 
-    // A tab that was frozen may have missed another's work. A new line can be added to that, but any
-    // other step was meant for the guides that were showing.
+    // A tab that was frozen may have missed another's work. A new line can be added to that, but
+    // any other step was meant for the guides that were showing.
     shown = copy @bench.strokes
     @saved.read_again()
     if @bench.strokes != shown and step is not :add(_) { return }
