@@ -1,5 +1,5 @@
 // What the page tests have in common. Positions are in cells.
-import test_tabs { BrowserTab, css, open_tab, wait }
+import test_tabs { BrowserTab, TestFile, becomes_true, css, open_tab, wait }
 import ./art/color { Color, color_of }
 import ./designs/design { Number, numbered }
 import ./rules/paper { Paper }
@@ -24,6 +24,14 @@ pub fn draw(tab: BrowserTab, paper: Paper, path: [(F64, F64)]) {
   tab.click(paper.label)
   drag(tab, path)
   tab.pointer_up()
+}
+
+// The browser makes the picture in real time, which passes here only while the dancer's frames are
+// painted. So this allows for many of them, and stops as soon as the file comes.
+pub fn download_picture(tab: BrowserTab) -> TestFile {
+  tab.click("Save a picture")
+  expect becomes_true(5m, () => tab.downloads().size == 1)
+  tab.downloads()[0]
 }
 
 pub fn cells_shown(tab: BrowserTab) -> Text { tab.texts(css(".cells")).join("") }

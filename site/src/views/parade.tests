@@ -1,7 +1,7 @@
 import json
-import test_tabs { BrowserTab, TestColor, becomes_true, css, wait }
+import test_tabs { BrowserTab, TestColor, css, wait }
 import ../designs/design { numbered }
-import ../helpers { cells_for, cells_shown, draw, open_workshop, paper_shown }
+import ../helpers { cells_for, cells_shown, download_picture, draw, open_workshop, paper_shown }
 import ../rules/paper { Paper }
 import ./saved { Saved }
 
@@ -87,10 +87,8 @@ test "the drums stay hushed for the next parade" {
 }
 
 test "the panel can be saved as a large picture" {
-  tab = open_parade(0)
-  tab.click("Save a picture")
-  expect becomes_true(10s, () => tab.downloads().size == 1)
-  picture = tab.downloads()[0]
+  set_time_limit(120s)
+  picture = download_picture(open_parade(0))
   expect picture.name == "paper-fringe-1.png" and picture.body[1..4] == "PNG".bytes
 
   // These are its width and height. A picture with no fringe in it would pack into a few KB.

@@ -1,10 +1,10 @@
 // These compare what's painted with the cells, over the whole panel.
 import json
-import test_tabs { BrowserTab, TestColor, becomes_true, css, wait }
+import test_tabs { BrowserTab, TestColor, css, wait }
 import ../art/color { color_of }
 import ../art/helpers as pictures { Picture, expect_fringe, is_on_border, looks_like, read_png }
 import ../designs/design { numbered }
-import ../helpers { open_workshop }
+import ../helpers { download_picture, open_workshop }
 import ../rules/bench { Bench }
 import ../rules/helpers as points { at }
 import ../rules/panel { Guide }
@@ -49,9 +49,7 @@ fn Square.color_in(self, cell: Int) -> TestColor {
 
 fn saved_picture(tab: BrowserTab) -> Picture {
   tab.click("Join the parade")
-  tab.click("Save a picture")
-  expect becomes_true(10s, () => tab.downloads().size == 1)
-  read_png(tab.downloads()[0].body)
+  read_png(download_picture(tab).body)
 }
 
 // A cord has a dark edge, which is looked for on both sides of the middle of each run.
@@ -69,7 +67,7 @@ fn expect_cord(picture: Picture, guide: Guide) {
 }
 
 test "the saved picture is the player's own panel, in every cell and every paper" {
-  set_time_limit(180s)
+  set_time_limit(300s)
   strokes = sampler(Paper.all[each(0, 5)..])
   picture = saved_picture(open_with(strokes))
   expect_fringe(Bench(strokes).panel, (x, y) => picture.color_at(x, y))
@@ -117,7 +115,7 @@ fn red_spots(color_at: fn(F64, F64) -> TestColor) -> Int {
 }
 
 test "where two cords cross, the earlier lies on top" {
-  set_time_limit(180s)
+  set_time_limit(300s)
 
   // They cross between beads, whose glints are white.
   across = Stroke { paper: :red, fold: :single, points: [at(54, 100), at(150, 100)] }
