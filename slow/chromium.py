@@ -1,0 +1,84 @@
+"""Drives a real Chromium through its debugging pipe, for real-browser.py."""
+import fcntl
+import json
+import os
+import signal
+import subprocess
+import time
+
+
+class Browser:
+    def __init__(self, profile):
+        self.profile = profile
+        self.start()
+
+    def start(self):
+        (their_input, self.commands), (self.replies, their_output) = os.pipe(), os.pipe()
+
+        # Chromium expects the pipes as files 3 and 4.
+        def place_pipes():
+            ends = [fcntl.fcntl(end, fcntl.F_DUPFD, 100) for end in (their_input, their_output)]
+            os.dup2(ends[0], 3)
+            os.dup2(ends[1], 4)
+
+        self.process = subprocess.Popen(
+            [os.environ.get("CHROME_PATH", "chromium"), "--headless", "--no-sandbox",
+             "--disable-background-networking", "--remote-debugging-pipe", "--window-size=1280,900",
+             f"--user-data-dir={self.profile}", "about:blank"],
+            preexec_fn=place_pipes, close_fds=False, start_new_session=True,
+            stdout=subprocess.DEVNULL, stderr=subprocess.DEVNULL)
+        os.close(their_input)
+        os.close(their_output)
+        self.last_id, self.unread = 0, b""
+
+    def kill(self):
+        os.killpg(self.process.pid, signal.SIGKILL)
+        self.process.wait()
+
+    def call(self, method, params, **envelope):
+        self.last_id += 1
+        command = dict(envelope, id=self.last_id, method=method, params=params)
+        os.write(self.commands, json.dumps(command).encode() + b"\0")
+        while True:
+            while b"\0" not in self.unread:
+                received = os.read(self.replies, 65536)
+                assert received, "Chromium has gone"
+                self.unread += received
+            message, self.unread = self.unread.split(b"\0", 1)
+            reply = json.loads(message)
+            if reply.get("id") == self.last_id:
+                return reply["result"]
+
+
+class Tab:
+    """`prelude` is JavaScript that runs before the page's own."""
+
+    def __init__(self, browser, address, prelude="", has_own_window=True):
+        self.browser = browser
+        target = browser.call("Target.createTarget", dict(url="", newWindow=has_own_window))
+        self.session = browser.call("Target.attachToTarget", dict(target, flatten=True))
+        self.call("Page.enable")
+        self.call("Page.addScriptToEvaluateOnNewDocument", source=prelude)
+        self.call("Page.navigate", url=address)
+        time.sleep(3)
+
+    def call(self, method, **params):
+        return self.browser.call(method, params, **self.session)
+
+    def evaluate(self, code):
+        return self.call("Runtime.evaluate", expression=code, returnByValue=True)["result"].get("value")
+
+    def text(self, selector):
+        return self.evaluate(f"document.querySelector('{selector}').textContent")
+
+    def click(self, selector, x=50, y=50):
+        """The position is in hundredths of the element's size."""
+        box = self.evaluate(f"document.querySelector('{selector}').getBoundingClientRect().toJSON()")
+        for step in ("mousePressed", "mouseReleased"):
+            self.call("Input.dispatchMouseEvent", type=step, button="left", clickCount=1,
+                      x=box["x"] + box["width"] * x / 100, y=box["y"] + box["height"] * y / 100)
+
+    def press(self, *keys):
+        for key in keys:
+            for step in ("keyDown", "keyUp"):
+                self.call("Input.dispatchKeyEvent", type=step, key=key)

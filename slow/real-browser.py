@@ -1,0 +1,55 @@
+#!/usr/bin/env python3
+"""Tries the built site in ways that a page test can't, such as by killing the browser."""
+import functools
+import http.server
+import pathlib
+import subprocess
+import sys
+import tempfile
+import threading
+import time
+import unittest
+
+sys.dont_write_bytecode = True
+from chromium import Browser, Tab
+
+project = pathlib.Path(__file__).resolve().parent.parent
+
+
+class QuietHandler(http.server.SimpleHTTPRequestHandler):
+    def log_message(self, *_):
+        pass
+
+
+class RealBrowser(unittest.TestCase):
+    @classmethod
+    def setUpClass(cls):
+        subprocess.run(["stet", "build"], cwd=project, check=True)
+        handler = functools.partial(QuietHandler, directory=project / "site/tmp/site")
+        server = http.server.ThreadingHTTPServer(("127.0.0.1", 0), handler)
+        threading.Thread(target=server.serve_forever, daemon=True).start()
+        cls.panel = f"http://127.0.0.1:{server.server_port}/?panel=1"
+
+    def setUp(self):
+        profile = tempfile.TemporaryDirectory(ignore_cleanup_errors=True)
+        self.addCleanup(profile.cleanup)
+        self.browser = Browser(profile.name)
+        self.addCleanup(self.browser.kill)
+
+    def test_guides_and_the_best_score_outlast_a_killed_browser(self):
+        tab = Tab(self.browser, self.panel)
+        for index in range(6):
+            tab.click(".drawing", 10 + 10 * index, 20)
+            time.sleep(2)
+        tab.click(".join")
+        time.sleep(2)
+        best = tab.text(".percent")
+
+        self.browser.kill()
+        self.browser.start()
+        self.assertEqual(Tab(self.browser, self.panel).text(".guides h2"), "Guides 6 of 8")
+        self.assertEqual(Tab(self.browser, self.panel.removesuffix("panel=1")).text(".best"), best)
+
+
+if __name__ == "__main__":
+    unittest.main()
