@@ -120,3 +120,17 @@ test "a tab can't take away a guide that it hasn't shown" {
   tab.reload()
   expect tab.is_visible("Remove guide 1, Red")
 }
+
+test "all that a player makes is kept where it outlasts a killed browser" {
+  set_time_limit(120s)
+  tab = open_workshop(address: "/?panel={each("1", "free")}")
+  drag(tab, [(50, 50), (50, 30)])
+  tab.pointer_up()
+  for step in ["Clear the panel", "Undo", "Join the parade", "Hush the drums", "Keep working"] {
+    tab.click(step)
+  }
+
+  // Only the area :unsent does. These two are settings, which cost nothing to lose.
+  expect tab.stored_keys(:local).filter(key => key is not "latest" | "drums") == []
+  expect tab.stored_keys(:session) == [] and tab.stored_keys(:unsent) != []
+}
