@@ -1,10 +1,9 @@
 // The designs to choose from, a round of motifs at a time.
 import icons { Icon }
-import storage
 import ../designs/design { Design, Number, last_number, motif_count, motif_of, numbered }
 import ../rules/score { as_percent, ribbon_for }
 import ./design_picture { DesignPicture }
-import ./saved { Saved, key_for }
+import ./saved { saved_work }
 import ./tools { Tool }
 
 // It opens at the round that has the panel `around`.
@@ -39,8 +38,8 @@ pub view Gallery(around: Number) {
 
 view Entry(number: Number) {
   var design: Design? = none
-  live saved = storage.slot(key_for(:numbered(number)), Saved {})
-  live best = @saved.value.best
+  live saved = saved_work(:numbered(number))
+  live best = @saved.best
   live name = "No. {number}, {motif_of(number).label}"
 
   // The designs are made one after another, so that the page doesn't stall for them all.

@@ -10,7 +10,7 @@ with test_tabs
 // Opens the parade of the first panel, with the designer's strokes from this one on.
 fn open_parade(first_stroke: Size) -> BrowserTab {
   tab = open_workshop()
-  tab.store(:local, "panel-1", json.encode(Saved { strokes: numbered(1).strokes[first_stroke..] }))
+  tab.store(:unsent, "panel-1", json.encode(Saved { strokes: numbered(1).strokes[first_stroke..] }))
   tab.click("Join the parade")
   tab
 }

@@ -28,7 +28,7 @@ fn sampler(papers: [Paper]) -> List<Stroke> {
 
 fn open_with(strokes: [Stroke]) -> BrowserTab {
   tab = open_workshop()
-  tab.store(:local, "panel-1", json.encode(Saved { strokes }))
+  tab.store(:unsent, "panel-1", json.encode(Saved { strokes }))
   tab
 }
 

@@ -1,5 +1,6 @@
 // What the browser keeps for each panel.
 import json { Json }
+import storage
 import ../rules/score { Score }
 import ../designs/project { Project }
 import ../rules/bench { Strokes }
@@ -8,4 +9,28 @@ import ../rules/bench { Strokes }
 pub data Saved { strokes: Strokes = [], best: Score = 0 }
 pub Saved is Json
 
-pub fn key_for(project: Project) -> Text { "panel-{project.slug()}" }
+fn key_for(project: Project) -> Text { "panel-{project.slug()}" }
+
+// Work is kept in :unsent, since that area outlasts a killed browser. Earlier versions of the page
+// used :local, so a panel starts from what's there.
+pub helper saved_work(project: Project, on.outside_change) {
+  live earlier = storage.slot(key_for(project), Saved {}, on.outside_change: on.outside_change())
+
+  live saved = storage.slot(
+    key_for(project),
+    @earlier.value,
+    area: :unsent,
+    on.outside_change: on.outside_change(),
+  )
+
+  pub live strokes = @saved.value.strokes
+  pub live best = @saved.value.best
+
+  pub fn read_again() {
+    @earlier.read_again()
+    @saved.read_again()
+  }
+
+  pub fn keep_strokes(kept: Strokes) { @saved.change(it => it.strokes = copy kept) }
+  pub fn keep_best(paraded: Score) { @saved.change(it => it.best = max(it.best, paraded)) }
+}

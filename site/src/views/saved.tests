@@ -32,8 +32,8 @@ test "two tabs on one panel add to each other's work" {
 test "saved work that's damaged gives a bare panel" {
   tab = open_workshop()
   draw(tab, :red, [(50, 50)])
-  saved = tab.stored(:local, "panel-1") else panic("the dot was saved")
-  tab.store(:local, "panel-1", saved.replace("100", "230"), is_heard: false)
+  saved = tab.stored(:unsent, "panel-1") else panic("the dot was saved")
+  tab.store(:unsent, "panel-1", saved.replace("100", "230"), is_heard: false)
   tab.reload()
   expect tab.texts(css(".guides h2")) == ["Guides 0 of 8"]
 }
@@ -70,7 +70,7 @@ test "two tabs that are drawing at the same time both keep their line" {
 
 test "a best score is kept, even by a tab that missed the news of it" {
   tab = open_workshop()
-  tab.store(:local, "panel-1", `{"strokes":[],"best":9000}`, is_heard: false)
+  tab.store(:unsent, "panel-1", `{"strokes":[],"best":9000}`, is_heard: false)
   draw(tab, :gold, [(50, 50)])
   tab.click("Join the parade")
   tab.reload()
@@ -92,13 +92,32 @@ test "work that was saved earlier still gets the score that it had" {
   set_time_limit(120s)
   tab = open_workshop(address: "/?panel=23")
   tab.store(:local, "panel-23", "\{\"strokes\":[{earlier_strokes.join(",")}],\"best\":0\}")
+  tab.reload()
   expect cells_shown(tab) == "864 of 10,000 cells"
+}
+
+test "earlier work keeps its guides and its best score, and stays cleared once it's cleared" {
+  set_time_limit(120s)
+  tab = open_workshop(address: "/")
+  tab.store(:local, "panel-1", "\{\"strokes\":[{earlier_strokes[2]}],\"best\":9000\}")
+  tab.reload()
+  expect tab.texts(css(".best")) == ["90.00%"]
+  tab.click("Start fringing")
+  draw(tab, :gold, [(50, 50)])
+  tab.reload()
+  expect tab.is_visible("Remove guide 1, Red") and tab.is_visible("Remove guide 2, Gold")
+  tab.click("Join the parade")
+  expect tab.is_visible("Your best is 90.00%")
+  tab.click("Keep working")
+  tab.click("Clear the panel")
+  tab.reload()
+  expect tab.texts(css(".guides h2")) == ["Guides 0 of 8"]
 }
 
 // Another tab saves a red dot while this one is frozen, and so doesn't hear of it.
 fn miss_a_red_dot(tab: BrowserTab) {
   saved = `{"strokes":[{"paper":"red","fold":"single","points":[{"x":9,"y":9}]}],"best":0}`
-  tab.store(:local, "panel-1", saved, is_heard: false)
+  tab.store(:unsent, "panel-1", saved, is_heard: false)
 }
 
 test "a tab that missed another's guide adds its own to it" {
@@ -133,4 +152,14 @@ test "all that a player makes is kept where it outlasts a killed browser" {
   // Only the area :unsent does. These two are settings, which cost nothing to lose.
   expect tab.stored_keys(:local).filter(key => key is not "latest" | "drums") == []
   expect tab.stored_keys(:session) == [] and tab.stored_keys(:unsent) != []
+}
+
+test "a guide from a tab that still runs an earlier version isn't lost at the first change" {
+  set_time_limit(120s)
+  tab = open_workshop()
+  saved = "\{\"strokes\":[{earlier_strokes[2]}],\"best\":0\}"
+  tab.store(:local, "panel-1", saved, is_heard: each(true, false))
+  draw(tab, :gold, [(50, 50)])
+  tab.reload()
+  expect tab.is_visible("Remove guide 1, Red") and tab.is_visible("Remove guide 2, Gold")
 }

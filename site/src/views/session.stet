@@ -1,5 +1,4 @@
 // The state of the work on one panel, which the workshop's views share.
-import storage
 import ../designs/project { Project }
 import ../rules/bench { Bench }
 import ../rules/paper { Paper }
@@ -7,7 +6,7 @@ import ../rules/score { score }
 import ../rules/stroke { Fold, Stroke }
 import ../rules/trace { Trace }
 import ../rules/vector { Vector }
-import ./saved { Saved, key_for }
+import ./saved { saved_work }
 
 pub type Step = add(Stroke) | remove(Size) | clear | undo | redo
 
@@ -22,8 +21,8 @@ pub helper session(project: Project) {
   pub live slug = project.slug()
   pub live design = project.design()
   pub live papers: List<Paper> = @design?.papers() else Paper.all
-  live saved = storage.slot(key_for(project), Saved {}, on.outside_change: follow_other_tab())
-  pub var bench = Bench(@saved.value.strokes)
+  live saved = saved_work(project, on.outside_change: follow_other_tab())
+  pub var bench = Bench(@saved.strokes)
   pub var paper = @papers[0]
   pub var fold = @design?.motif.fold else Fold.six
   pub var aids: List<Aid> = [:outline]
@@ -35,7 +34,7 @@ pub helper session(project: Project) {
   pub var singled_out: Size? = none
 
   pub live right = if @design is some(design) { score(@bench.panel, design.target) } else { 0 }
-  pub live best = @saved.value.best
+  pub live best = @saved.best
 
   pub fn choose_paper(chosen: Paper) { @paper = chosen }
   pub fn choose_fold(chosen: Fold) { @fold = chosen }
@@ -79,17 +78,13 @@ pub helper session(project: Project) {
       :redo => @bench.redo()
     }
 
-    strokes = @bench.strokes
-    @saved.change(it => it.strokes = copy strokes)
+    @saved.keep_strokes(@bench.strokes)
   }
 
-  pub fn keep_best() {
-    paraded = @right
-    @saved.change(it => it.best = max(it.best, paraded))
-  }
+  pub fn keep_best() { @saved.keep_best(@right) }
 
   // The history starts again, or Undo would wipe out the other tab's work.
   fn follow_other_tab() {
-    if @saved.value.strokes != @bench.strokes { @bench = Bench(@saved.value.strokes) }
+    if @saved.strokes != @bench.strokes { @bench = Bench(@saved.strokes) }
   }
 }
