@@ -50,6 +50,22 @@ class RealBrowser(unittest.TestCase):
         self.assertEqual(Tab(self.browser, self.panel).text(".guides h2"), "Guides 6 of 8")
         self.assertEqual(Tab(self.browser, self.panel.removesuffix("panel=1")).text(".best"), best)
 
+    def test_a_parade_in_a_slow_tab_erases_no_guide(self):
+        workshop = Tab(self.browser, self.panel)
+        workshop.click(".drawing", 50, 50)
+
+        # This tab takes a second over each change that it hears of, as it would with long guides.
+        dawdle = "onstorage = () => { for (const end = Date.now() + 1000; Date.now() < end; ); }"
+        Tab(self.browser, self.panel + "&parade", prelude=dawdle)
+
+        # The first dot raises the score, and the second is drawn while the parade is judging that.
+        workshop.click("[aria-label=Gold]")
+        workshop.click(".drawing", 50, 30)
+        time.sleep(0.3)
+        workshop.click(".drawing", 50, 10)
+        time.sleep(6)
+        self.assertEqual(workshop.text(".guides h2"), "Guides 3 of 8")
+
 
 if __name__ == "__main__":
     unittest.main()
