@@ -163,3 +163,21 @@ test "a guide from a tab that still runs an earlier version isn't lost at the fi
   tab.reload()
   expect tab.is_visible("Remove guide 1, Red") and tab.is_visible("Remove guide 2, Gold")
 }
+
+// A tab that's busy reads an old copy of the storage, so any write may put back guides that are
+// stale.
+test "a tab writes a panel's guides only when its own player changes them" {
+  set_time_limit(180s)
+  tab = open_workshop()
+  tab.set_reduced_motion(true)
+
+  // The page never writes a space, so any write would show.
+  steps = ["Hint", "Join the parade", "Hush the drums", "Keep working", "All panels"]
+  for index, step in steps {
+    saved = "\{ \"strokes\":[{earlier_strokes[..index + 1].join(",")}],\"best\":0\}"
+    tab.store(:unsent, "panel-1", saved)
+    tab.click(step)
+    wait(500ms)
+    expect tab.stored(:unsent, "panel-1") == saved
+  }
+}
