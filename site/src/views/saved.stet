@@ -5,9 +5,13 @@ import ../rules/score { Score }
 import ../designs/project { Project }
 import ../rules/bench { Strokes }
 
-// `best` is the highest score that the panel has had in a parade.
+// Only earlier versions of the page set `best`.
 pub data Saved { strokes: Strokes = [], best: Score = 0 }
 pub Saved is Json
+
+// `best` is the highest score that the panel has had in a parade.
+data Judged { best: Score = 0 }
+Judged is Json
 
 fn key_for(project: Project) -> Text { "panel-{project.slug()}" }
 
@@ -23,8 +27,11 @@ pub helper saved_work(project: Project, on.outside_change) {
     on.outside_change: on.outside_change(),
   )
 
+  // This is apart from the guides, or a parade in a busy tab would write stale ones back.
+  live judged = storage.slot("best-{project.slug()}", Judged {}, area: :unsent)
+
   pub live strokes = @saved.value.strokes
-  pub live best = @saved.value.best
+  pub live best = max(@saved.value.best, @judged.value.best)
 
   pub fn read_again() {
     @earlier.read_again()
@@ -32,5 +39,5 @@ pub helper saved_work(project: Project, on.outside_change) {
   }
 
   pub fn keep_strokes(kept: Strokes) { @saved.change(it => it.strokes = copy kept) }
-  pub fn keep_best(paraded: Score) { @saved.change(it => it.best = max(it.best, paraded)) }
+  pub fn keep_best(paraded: Score) { @judged.change(it => it.best = max(it.best, paraded)) }
 }

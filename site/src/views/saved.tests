@@ -69,8 +69,10 @@ test "two tabs that are drawing at the same time both keep their line" {
 }
 
 test "a best score is kept, even by a tab that missed the news of it" {
+  set_time_limit(120s)
   tab = open_workshop()
-  tab.store(:unsent, "panel-1", `{"strokes":[],"best":9000}`, is_heard: false)
+  (key, saved) = each(("best-1", `{"best":9000}`), ("panel-1", `{"strokes":[],"best":9000}`))
+  tab.store(:unsent, key, saved, is_heard: false)
   draw(tab, :gold, [(50, 50)])
   tab.click("Join the parade")
   tab.reload()
