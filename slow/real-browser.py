@@ -66,6 +66,17 @@ class RealBrowser(unittest.TestCase):
         time.sleep(6)
         self.assertEqual(workshop.text(".guides h2"), "Guides 3 of 8")
 
+    def test_a_line_that_the_keys_began_waits_while_another_tab_is_shown(self):
+        tab = Tab(self.browser, self.panel, has_own_window=False)
+        tab.evaluate("document.querySelector('.drawing').focus()")
+        tab.press(" ", "ArrowDown", " ", "ArrowLeft", " ")
+        Tab(self.browser, "about:blank", has_own_window=False).call("Page.bringToFront")
+        tab.call("Page.bringToFront")
+        time.sleep(1)
+        tab.press("Enter")
+        laid = tab.evaluate("document.querySelector('.slots path').getAttribute('d')")
+        self.assertEqual(laid.split("h")[0], "M50.0,50.0 50.0,52.0 48.0,52.0")
+
 
 if __name__ == "__main__":
     unittest.main()
