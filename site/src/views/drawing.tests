@@ -40,3 +40,48 @@ test "a click ends a line that the keys began, just as it was shown" {
   tab.pointer_up()
   expect first_guide(tab) == "{hook} 10.0,10.0h0"
 }
+
+// These can all happen between two corners, and none of them is a way to drop the line.
+type Distraction =
+  | shortcuts
+  | other_keys
+  | mouse_crossing
+  | right_click
+  | other_window
+  | hiding
+  | resizing
+  | other_tab_saving
+
+fn distract(tab: BrowserTab, distraction: Distraction) {
+  match distraction {
+    :shortcuts => for key in ["o", "m", "h", "h", "2", "ctrl+shift+z"] { tab.press(key) }
+    :other_keys => for key in ["x", "backspace", "ctrl+left", "ctrl+enter"] { tab.press(key) }
+    :mouse_crossing => {
+      tab.point_at(board(), 90, 10)
+      tab.hover("Gold")
+    }
+    :right_click => {
+      tab.right_click(board())
+      tab.hover("Gold")
+    }
+    // The panel hears a blur, but it's still the element that has the page's focus.
+    :other_window => tab.fire_event(board(), "blur")
+    :hiding => {
+      tab.hide()
+      tab.show()
+    }
+    :resizing => tab.resize(900, 700)
+    :other_tab_saving => {
+      dot = `{"paper":"red","fold":"single","points":[{"x":9,"y":9}]}`
+      tab.store(:unsent, "panel-1", "\{\"strokes\":[{dot}]\}")
+    }
+  }
+}
+
+test "whatever happens between two corners, the keys go on from where they were" {
+  set_time_limit(120s)
+  tab = begin_hook()
+  distract(tab, Distraction.all[each(0..Distraction.all.size)])
+  for key in ["down", "enter"] { tab.press(key) }
+  expect tab.count(css(".slots path[d='M50.0,50.0 50.0,52.0 48.0,52.0 48.0,54.0h0']")) == 1
+}
