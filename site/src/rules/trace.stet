@@ -17,10 +17,12 @@ pub type Trace { pub readonly path: List<Vector>, cord_left: F64 = cord_length }
 
 pub fn Trace.new(start: Vector) -> Trace { Trace { path: [start.kept_on_panel()] } }
 
+pub fn Trace.end(self) -> Vector { @path[@path.size - 1] }
+
 pub fn Trace.is_out_of_cord(self) -> Bool { @cord_left < shortest_move }
 
 pub fn Trace.extend(edit self, toward: Vector) {
-  end = @path[@path.size - 1]
+  end = @end()
   move = toward.kept_on_panel() - end
   length = min(move.length(), @cord_left)
   if length < shortest_move { return }

@@ -1,4 +1,5 @@
 // The top layer of the board, which hears the pointer and the keys, and shows the line being drawn.
+import browser
 import ../rules/vector { Vector, center, panel_size, xy }
 import ./paths { stroke_path, svg_path }
 import ./session { session }
@@ -8,10 +9,14 @@ pub view DrawingLayer(work: session) {
   var drawer: Int? = none
   var tip: Vector? = none
 
+  fn add_corner(spot: Vector) {
+    if work.trace is none { work.begin_line(spot) } else { work.extend_line(spot, false) }
+  }
+
   fn press(event: PointerEvent) {
     if event.button != 0 or (@drawer else event.id) != event.id { return }
     @drawer = event.id
-    work.begin_line(position_of(event))
+    add_corner(position_of(event))
   }
 
   fn move(event: PointerEvent) {
@@ -28,12 +33,12 @@ pub view DrawingLayer(work: session) {
   // The keys draw in straight runs, from one pinned corner to the next.
   fn press_key(event: KeyEvent) {
     if @drawer is not none or event.ctrl or event.meta or event.alt { return }
-    spot = @tip else center
+    spot = @tip else work.trace?.end() else center
     if arrow(event.key) is some(way) {
       @tip = (spot + way * (if event.shift { 0.5 } else { 2.0 })).kept_on_panel()
     } else if event.key is " " | "Enter" and not event.repeat {
       @tip = spot
-      if work.trace is none { work.begin_line(spot) } else { work.extend_line(spot, false) }
+      add_corner(spot)
       if event.key == "Enter" { work.finish_line() }
     } else {
       return
@@ -43,6 +48,8 @@ pub view DrawingLayer(work: session) {
   }
 
   fn leave() {
+    // A blur also comes when the player looks at another window, and the line should wait for that.
+    if document.active_element?.matches(".drawing") == true { return }
     @tip = none
     if @drawer is none { work.cancel_line() }
   }
