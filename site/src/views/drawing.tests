@@ -1,5 +1,7 @@
 import test_tabs { BrowserTab, css }
-import ../helpers { board, drag, open_workshop }
+import ../designs/design { numbered }
+import ../helpers { board, cells_shown, drag, open_workshop }
+import ../rules/geometry { Point }
 
 with test_tabs
 
@@ -84,4 +86,38 @@ test "whatever happens between two corners, the keys go on from where they were"
   distract(tab, Distraction.all[each(0..Distraction.all.size)])
   for key in ["down", "enter"] { tab.press(key) }
   expect tab.count(css(".slots path[d='M50.0,50.0 50.0,52.0 48.0,52.0 48.0,54.0h0']")) == 1
+}
+
+test "a corner can be pinned half a cell from the last" {
+  tab = begin_hook()
+  for key in ["shift+down", "enter"] { tab.press(key) }
+  expect first_guide(tab) == "{hook} 48.0,52.5h0"
+}
+
+// A plain arrow moves four steps, and Shift makes it one.
+fn move_tip(tab: BrowserTab, steps: Int, back: Str, forward: Str) {
+  key = if steps < 0 { back } else { forward }
+  for _ in 0..steps.abs() / 4 { tab.press(key) }
+  for _ in 0..steps.abs() % 4 { tab.press("shift+{key}") }
+}
+
+test "pinning each corner of the hints makes a perfect panel, even of curves" {
+  set_time_limit(300s)
+  tab = open_workshop(address: "/?panel=3")
+  tab.set_reduced_motion(true)
+  tab.focus(board())
+  var tip = Point { x: 100, y: 100 }
+  for index, stroke in numbered(3).strokes {
+    tab.press("{index + 1}")
+    for corner in stroke.points {
+      move_tip(tab, corner.x - tip.x, "left", "right")
+      move_tip(tab, corner.y - tip.y, "up", "down")
+      tab.press("space")
+      tip = corner
+    }
+
+    tab.press("enter")
+  }
+
+  expect cells_shown(tab) == "10,000 of 10,000 cells"
 }
