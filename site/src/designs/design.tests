@@ -1,4 +1,5 @@
 import crc { crc32 }
+import ../rules/helpers { pinned }
 import ../rules/panel { Panel }
 
 const first_designs = 2 * motif_count
@@ -55,4 +56,17 @@ test "every design is just as it was first published" {
   }
 
   expect changed == []
+}
+
+test "a player can lay every hint exactly, by pinning its corners" {
+  set_time_limit(120s)
+  var missed = List<Int>()
+  for number in each(1..=motif_count)..=last_number by motif_count {
+    hints = numbered(number).strokes
+    if hints.any(hint => pinned(hint.points).stroke(hint.paper, hint.fold) != hint) {
+      missed.push(number)
+    }
+  }
+
+  expect missed == []
 }

@@ -1,6 +1,8 @@
 import ./geometry { Cell, Coordinate, Point, Segment }
 import ./panel { Guide, Panel }
 import ./paper { Paper }
+import ./trace { Trace }
+import ./vector { position_of }
 
 pub fn at(x: Coordinate, y: Coordinate) -> Point { Point { x, y } }
 
@@ -21,4 +23,11 @@ pub fn panel_of(guides: [Guide]) -> Panel {
   var panel = Panel()
   panel.set_guides(guides)
   panel
+}
+
+// The line that the keys draw through these corners.
+pub fn pinned(corners: [Point]) -> Trace {
+  var trace = Trace(position_of(corners[0]))
+  for corner in corners[1..] { trace.pin(position_of(corner)) }
+  trace
 }

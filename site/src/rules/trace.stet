@@ -30,6 +30,8 @@ pub fn Trace.extend(edit self, toward: Vector) {
   @cord_left -= length
 }
 
+pub fn Trace.pin(edit self, corner: Vector) { @extend(corner) }
+
 // Replaces the line with a straight one from where it began.
 pub fn Trace.pull_straight(edit self, toward: Vector) {
   self = Trace(@path[0])

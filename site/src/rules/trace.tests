@@ -1,5 +1,5 @@
 import ./geometry { Point }
-import ./helpers { at }
+import ./helpers { at, pinned }
 import ./vector { center, position_of, xy }
 
 fn traced(path: [Vector]) -> Trace {
@@ -75,4 +75,21 @@ test "a stroke follows its drag closely, from one end to the other" (drag: Drag)
 fn distance_to(corners: [Vector], spot: Vector) -> F64 {
   runs = List.filled_by(corners.size, index => (corners[max(index - 1, 0)], corners[index]))
   runs.map(((from, to)) => spot.away_from(from, to).length()).min() else panic("there's a corner")
+}
+
+type Hop = Int where -5 <= it <= 5
+type Hops = List<(Hop, Hop)> where it.size < most_points
+
+// No hop is as long as 4 cells, so these never run out of cord.
+test "a stroke has just the corners that were pinned" (start: (u8, u8), hops: Hops) {
+  var last = at(start.0 % 201, start.1 % 201)
+  var presses = [last].list(), corners = [last].list()
+  for (across, down) in hops {
+    next = at((last.x + across).clamp(0, 200), (last.y + down).clamp(0, 200))
+    presses.push(next)
+    if next != last { corners.push(next) }
+    last = next
+  }
+
+  expect points_of(pinned(presses)) == corners
 }

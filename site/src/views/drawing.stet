@@ -9,14 +9,10 @@ pub view DrawingLayer(work: session) {
   var drawer: Int? = none
   var tip: Vector? = none
 
-  fn add_corner(spot: Vector) {
-    if work.trace is none { work.begin_line(spot) } else { work.extend_line(spot, false) }
-  }
-
   fn press(event: PointerEvent) {
     if event.button != 0 or (@drawer else event.id) != event.id { return }
     @drawer = event.id
-    add_corner(position_of(event))
+    work.pin_corner(position_of(event))
   }
 
   fn move(event: PointerEvent) {
@@ -38,7 +34,7 @@ pub view DrawingLayer(work: session) {
       @tip = (spot + way * (if event.shift { 0.5 } else { 2.0 })).kept_on_panel()
     } else if event.key is " " | "Enter" and not event.repeat {
       @tip = spot
-      add_corner(spot)
+      work.pin_corner(spot)
       if event.key == "Enter" { work.finish_line() }
     } else {
       return

@@ -44,8 +44,13 @@ pub helper session(project: Project) {
     if @aids.has(aid) { @aids.retain(other => other != aid) } else { @aids.push(aid) }
   }
 
-  pub fn begin_line(start: Vector) {
-    if not @bench.is_full() { @trace = Trace(start) }
+  // This begins a line, if there isn't one and there's room for it.
+  pub fn pin_corner(corner: Vector) {
+    if edit @trace is some(line) {
+      line.pin(corner)
+    } else if not @bench.is_full() {
+      @trace = Trace(corner)
+    }
   }
 
   pub fn extend_line(toward: Vector, is_straight: Bool) {
