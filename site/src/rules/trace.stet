@@ -9,10 +9,17 @@ pub const cord_length = 500.0
 // Moves shorter than this are the tremble of a hand, so a press that hardly moves is a dot.
 const shortest_move = 0.8
 
+// This is half of the way between two points, so pinning a corner twice makes only one.
+const shortest_pin = 0.25
+
 // A tidied stroke strays this many cells from the line that was drawn.
 const usual_tolerance = 0.25
 
-pub type Trace { pub readonly path: List<Vector>, cord_left: F64 = cord_length }
+pub type Trace {
+  pub readonly path: List<Vector>,
+  cord_left: F64 = cord_length,
+  is_freehand: Bool = false,
+}
   claim @path.size > 0
 
 pub fn Trace.new(start: Vector) -> Trace { Trace { path: [start.kept_on_panel()] } }
@@ -22,15 +29,22 @@ pub fn Trace.end(self) -> Vector { @path[@path.size - 1] }
 pub fn Trace.is_out_of_cord(self) -> Bool { @cord_left < shortest_move }
 
 pub fn Trace.extend(edit self, toward: Vector) {
+  if @run_toward(toward, shortest_move) { @is_freehand = true }
+}
+
+// A corner that's pinned is meant, however near the last it is or however little the line bends.
+pub fn Trace.pin(edit self, corner: Vector) { _ = @run_toward(corner, shortest_pin) }
+
+// Returns false, and does nothing, if the run would be too short.
+fn Trace.run_toward(edit self, toward: Vector, shortest: F64) -> Bool {
   end = @end()
   move = toward.kept_on_panel() - end
   length = min(move.length(), @cord_left)
-  if length < shortest_move { return }
+  if length < shortest { return false }
   @path.push(end + move * (length / move.length()))
   @cord_left -= length
+  true
 }
-
-pub fn Trace.pin(edit self, corner: Vector) { @extend(corner) }
 
 // Replaces the line with a straight one from where it began.
 pub fn Trace.pull_straight(edit self, toward: Vector) {
@@ -40,7 +54,7 @@ pub fn Trace.pull_straight(edit self, toward: Vector) {
 
 pub fn Trace.stroke(self, paper: Paper, fold: Fold) -> Stroke {
   var tolerance = usual_tolerance
-  var corners = simplified(@path, tolerance)
+  var corners = if @is_freehand { simplified(@path, tolerance) } else { copy @path }
   while corners.size > most_points {
     tolerance *= 1.5
     corners = simplified(@path, tolerance)

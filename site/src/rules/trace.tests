@@ -93,3 +93,9 @@ test "a stroke has just the corners that were pinned" (start: (u8, u8), hops: Ho
 
   expect points_of(pinned(presses)) == corners
 }
+
+test "a line with more pins than a stroke has room for is tidied" {
+  upright = List.filled_by(most_points + 1, y => at(50, y))
+  expect points_of(pinned(upright[..most_points])) == upright[..most_points]
+  expect points_of(pinned(upright)) == [at(50, 0), at(50, most_points)]
+}
