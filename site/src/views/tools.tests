@@ -88,3 +88,16 @@ test "removing a guide from the middle keeps the others in order" {
   tab.click("Remove guide 2, Gold")
   expect tab.is_visible("Remove guide 1, Aqua") and tab.is_visible("Remove guide 2, Blue")
 }
+
+test "the keys can pick out a guide before it's removed" {
+  tab = open_workshop()
+  draw_two_uprights(tab)
+  tab.hover("Gold")
+  tab.press_in("Clear the panel", "tab")
+  expect tab.count(css(".cord")) == 1
+  expect tab.attribute(css(".cord"), "d") == "M50.5,1.0 50.5,99.0h0"
+  tab.press("tab")
+  expect tab.attribute(css(".cord"), "d") == "M10.5,99.0 10.5,1.0h0"
+  tab.press("tab")
+  expect tab.count(css(".cord")) == 0
+}
