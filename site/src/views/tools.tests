@@ -1,5 +1,5 @@
-import test_tabs { BrowserTab, css, wait }
-import ../helpers { cells_for, cells_shown, drag, draw, open_workshop, paper_shown }
+import test_tabs { BrowserTab, css, open_tab, wait }
+import ../helpers { board, cells_for, cells_shown, drag, draw, open_workshop, paper_shown }
 import ../rules/paper { Paper }
 
 with test_tabs
@@ -100,4 +100,35 @@ test "the keys can pick out a guide before it's removed" {
   expect tab.attribute(css(".cord"), "d") == "M10.5,99.0 10.5,1.0h0"
   tab.press("tab")
   expect tab.count(css(".cord")) == 0
+}
+
+// The page's words, with any tooltip, and the cord that's picked out on the board.
+fn revealed(tab: BrowserTab) -> (Text, Text?) {
+  wait(1s)
+  (tab.screen(), if tab.count(css(".cord")) > 0 { tab.attribute(css(".cord"), "d") } else { none })
+}
+
+test "whatever pointing at a control shows, tabbing to it shows too" {
+  set_time_limit(300s)
+  (mouse, keys) = (open_workshop(), open_tab("/?panel=1", browser: "other"))
+  keys.set_frame_rate(4)
+  for tab in [mouse, keys] {
+    tab.set_reduced_motion(true)
+    draw_two_uprights(tab)
+    tab.hover(css("h1"))
+  }
+
+  // This goes once round the page, from the panel to the panel.
+  var stops = 0
+  loop {
+    keys.press("tab")
+    if keys.is_focused(board()) { break }
+    if keys.count(css(":focus")) == 0 { continue }
+    control = keys.name_of(css(":focus"))
+    mouse.hover(control)
+    expect (control, revealed(keys)) == (control, revealed(mouse))
+    stops += 1
+  }
+
+  expect stops == keys.count(css("a, button:enabled"))
 }
