@@ -30,7 +30,7 @@ pub helper session(project: Project) {
   // This is the line that's being drawn, if there is one.
   pub var trace: Trace? = none
 
-  // This is the guide whose button the player is pointing at, which is picked out on the board.
+  // This is the guide whose button has the pointer or the focus. It's picked out on the board.
   pub var singled_out: Size? = none
 
   pub live right = if @design is some(design) { score(@bench.panel, design.target) } else { 0 }

@@ -90,6 +90,8 @@ view GuideButton(work: session, index: Size, stroke: Stroke) {
     data-tip="Remove this guide"
     on.pointerenter={work.single_out(index)}
     on.pointerleave={work.single_out(none)}
+    on.focus={work.single_out(index)}
+    on.blur={work.single_out(none)}
     on.click={work.change(:remove(index))}
   >
     <svg viewBox="-8 -8 116 116" aria-hidden="true">
