@@ -28,6 +28,9 @@ spec fn is_fringed_from(panel: Panel, strokes: [Stroke]) -> Bool {
 pub fn Bench.new(take strokes: Strokes) -> Bench {
   claim result.strokes == old strokes
 
+  // So neither Undo nor Redo can wipe out work that has just been opened.
+  claim not result.can_undo() and not result.can_redo()
+
   var panel = Panel()
   refringe(edit panel, strokes)
   Bench { strokes, panel, history: History<Strokes>.new(max_steps: most_steps) }
@@ -48,7 +51,7 @@ pub fn Bench.can_redo(self) -> Bool { @history.can_redo() }
 // Does nothing if the panel has all the guides that it may.
 pub fn Bench.add(edit self, stroke: Stroke) {
   claim @strokes == if old @strokes.size == 8 { old @strokes } else { old @strokes + [stroke] }
-  claim if old @strokes.size < 8 { undone(self).strokes == old @strokes }
+  claim if old @strokes.size < 8 { is_changed_from(self, old @strokes) }
 
   if not @is_full() { @change_to(@strokes + [stroke]) }
 }
@@ -56,27 +59,29 @@ pub fn Bench.add(edit self, stroke: Stroke) {
 pub fn Bench.remove(edit self, index: Size) {
   require index < @strokes.size
   claim @strokes == (old @strokes)[..index] + (old @strokes)[index + 1..]
-  claim undone(self).strokes == old @strokes
+  claim is_changed_from(self, old @strokes)
 
   @change_to(@strokes[..index] + @strokes[index + 1..])
 }
 
 pub fn Bench.clear(edit self) {
   claim @strokes.is_empty()
-  claim if not (old @strokes).is_empty() { undone(self).strokes == old @strokes }
+  claim if not (old @strokes).is_empty() { is_changed_from(self, old @strokes) }
 
   if not @strokes.is_empty() { @change_to([]) }
 }
 
 pub fn Bench.undo(edit self) {
-  claim if old @can_undo() { redone(self).strokes == old @strokes }
+  claim if old @can_undo() { @can_redo() and redone(self).strokes == old @strokes }
+  claim if not old @can_undo() { @strokes == old @strokes }
 
   @history.undo(edit @strokes)
   refringe(edit @panel, @strokes)
 }
 
 pub fn Bench.redo(edit self) {
-  claim if old @can_redo() { undone(self).strokes == old @strokes }
+  claim if old @can_redo() { @can_undo() and undone(self).strokes == old @strokes }
+  claim if not old @can_redo() { @strokes == old @strokes }
 
   @history.redo(edit @strokes)
   refringe(edit @panel, @strokes)
@@ -85,6 +90,11 @@ pub fn Bench.redo(edit self) {
 fn Bench.change_to(edit self, take strokes: Strokes) {
   @history.record(replace(edit @strokes, strokes))
   refringe(edit @panel, @strokes)
+}
+
+// Undo would bring these strokes back, and there's nothing to redo over the change.
+spec fn is_changed_from(bench: Bench, strokes: Strokes) -> Bool {
+  bench.can_undo() and undone(bench).strokes == strokes and not bench.can_redo()
 }
 
 // These two let a claim say what Undo or Redo would do next.
