@@ -15,6 +15,21 @@ from chromium import Browser, Tab
 
 project = pathlib.Path(__file__).resolve().parent.parent
 
+# This keeps the loudest sample that the page has sent to the speakers, where 1 would be clipped.
+microphone = """
+  window.loudest = 0;
+  const connect = AudioNode.prototype.connect, samples = new Float32Array(2048);
+  let meter;
+  AudioNode.prototype.connect = function (to) {
+    if (to instanceof AudioDestinationNode) connect.call(this, meter ??= to.context.createAnalyser());
+    return connect.call(this, to);
+  };
+  setInterval(() => {
+    meter?.getFloatTimeDomainData(samples);
+    loudest = Math.max(loudest, ...samples.map(Math.abs));
+  }, 20);
+"""
+
 
 class QuietHandler(http.server.SimpleHTTPRequestHandler):
     def log_message(self, *_):
@@ -76,6 +91,17 @@ class RealBrowser(unittest.TestCase):
         tab.press("Enter")
         laid = tab.evaluate("document.querySelector('.slots path').getAttribute('d')")
         self.assertEqual(laid.split("h")[0], "M50.0,50.0 50.0,52.0 48.0,52.0")
+
+    def expect_drums(self, tab):
+        time.sleep(3)
+        self.assertEqual(tab.text(".choices > :last-child"), "Hush the drums")
+        self.assertTrue(0.1 < tab.evaluate("loudest") < 1, tab.evaluate("loudest"))
+
+    def test_the_drums_start_at_a_click_if_the_parade_was_opened_by_its_address(self):
+        Tab(self.browser, self.panel).click(".drawing")
+        tab = Tab(self.browser, self.panel + "&parade", prelude=microphone)
+        tab.click(".dancer")
+        self.expect_drums(tab)
 
 
 if __name__ == "__main__":
