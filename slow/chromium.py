@@ -81,4 +81,5 @@ class Tab:
     def press(self, *keys):
         for key in keys:
             for step in ("keyDown", "keyUp"):
-                self.call("Input.dispatchKeyEvent", type=step, key=key)
+                self.call("Input.dispatchKeyEvent", type=step, key=key,
+                          windowsVirtualKeyCode=27 if key == "Escape" else 0)

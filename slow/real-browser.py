@@ -92,16 +92,24 @@ class RealBrowser(unittest.TestCase):
         laid = tab.evaluate("document.querySelector('.slots path').getAttribute('d')")
         self.assertEqual(laid.split("h")[0], "M50.0,50.0 50.0,52.0 48.0,52.0")
 
-    def expect_drums(self, tab):
-        time.sleep(3)
-        self.assertEqual(tab.text(".choices > :last-child"), "Hush the drums")
-        self.assertTrue(0.1 < tab.evaluate("loudest") < 1, tab.evaluate("loudest"))
-
-    def test_the_drums_start_at_a_click_if_the_parade_was_opened_by_its_address(self):
+    def test_the_drums_sound_after_any_press_however_the_parade_was_reached(self):
         Tab(self.browser, self.panel).click(".drawing")
-        tab = Tab(self.browser, self.panel + "&parade", prelude=microphone)
-        tab.click(".dancer")
-        self.expect_drums(tab)
+        ways = {
+            "by its button": ("", lambda tab: tab.click(".join")),
+            "by its address, then a click": ("&parade", lambda tab: tab.click(".dancer")),
+            "by its address, then keys": ("&parade", lambda tab: tab.press("Escape", "a")),
+            "by its address, then hushed and played":
+                ("&parade", lambda tab: [tab.click(".choices > :last-child") for _ in range(2)]),
+        }
+        for way, (query, press) in ways.items():
+            with self.subTest(way):
+                tab = Tab(self.browser, self.panel + query, prelude=microphone)
+                press(tab)
+                time.sleep(3)
+                button, loudest = tab.text(".choices > :last-child"), tab.evaluate("loudest")
+                tab.call("Page.close")
+                self.assertEqual(button, "Hush the drums")
+                self.assertTrue(0.1 < loudest < 1, loudest)
 
 
 if __name__ == "__main__":
