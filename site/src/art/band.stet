@@ -26,6 +26,8 @@ fn steady(wave: OscillatorType, pitch: F64, volume: F64) -> Voice {
   Voice { wave, from: pitch, to: pitch, volume, seconds: 0.2 }
 }
 
+pub fn is_held_back() -> Bool { @audio?.state != :running }
+
 // Plays until its task is stopped. It's driven by frames, so it rests while the tab is hidden.
 pub fn play_music() {
   if @audio is none and window.supports("AudioContext") { @audio = AudioContext() }

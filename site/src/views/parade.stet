@@ -4,7 +4,7 @@ import icons { Icon }
 import storage
 import widgets/toasts
 import ../art/portrait { portrait_of }
-import ../art/band { play_music }
+import ../art/band { is_held_back, play_music }
 import ../designs/design { Design, last_number }
 import ../rules/geometry { cell_count }
 import ../rules/score { as_percent, ribbon_for }
@@ -49,11 +49,21 @@ fn save_picture(work: session) {
 
 view Drums() {
   live is_on = storage.slot("drums", true, shows_notice: false)
+  var tries = 0
 
   task play {
     run while @is_on.value
+    restart on @tries
 
     await play_music()
+  }
+
+  // A browser holds sound back until the page has had a press, and then has to be asked again.
+  task try_again {
+    loop {
+      await Window.wait_for(["click", "keydown"])
+      if is_held_back() { @tries += 1 }
+    }
   }
 
   <button class="ghost" on.click={@is_on.set(not @is_on.value)}>
