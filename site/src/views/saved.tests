@@ -38,6 +38,22 @@ test "saved work that's damaged gives a bare panel" {
   expect tab.texts(css(".guides h2")) == ["Guides 0 of 8"]
 }
 
+test "a best score outlasts guides that can't be read, and their text is kept" {
+  set_time_limit(120s)
+  tab = open_workshop()
+  draw(tab, :red, [(50, 50)])
+  tab.click("Join the parade")
+  best = tab.texts(css(".percent"))
+  damaged =
+    each(`{"strokes":[{"paper":"red","fold":"single","points":[]}]}`, `{"strokes":[{"paper":"re`)
+  tab.store(:unsent, "panel-1", damaged, is_heard: false)
+  tab.visit("/")
+  expect tab.texts(css(".best")) == best
+  tab.click("Carry on with No. 1")
+  draw(tab, :gold, [(50, 50)])
+  expect tab.is_visible("Remove guide 1, Gold") and tab.stored(:unsent, "panel-1.unread") == damaged
+}
+
 test "drawing goes on when the storage is full" {
   tab = open_workshop()
   tab.set_storage_full(true)
