@@ -11,7 +11,26 @@ It's written in Stet, whose pages are experimental. It has been tried only in Ch
     stet prove --thorough             # proves the claims
     stet test --thorough --scripts    # runs the tests (needs Chromium)
     slow/designs-in-js.sh             # checks the designs in JavaScript too
+    slow/real-browser.py              # tries a killed browser, a busy tab and the drums
     stet release                      # writes the site to site/dist
+
+## Questions for the owner
+
+The brief settles none of these. The first five can cost a player some work.
+
+1. If two tabs both change one panel while one is still busy, the later save wins. A change keeps a
+   tab busy for up to a second and a half, with the longest scribbles. Should only one tab at a time
+   be able to edit a panel?
+2. Undo is forgotten at a reload or on leaving a panel, so Clear and then Next panel is final. Should
+   the history be saved?
+3. If the storage is full, the page says so, and what wasn't saved goes when the panel is left. If
+   saved work can't be read, the panel opens without it and says nothing. Should it ask first?
+4. An unfinished line is dropped if the focus moves to another control, or if another tab takes the
+   last of the eight places. Should it wait instead?
+5. A double click on a guide's picture removes the next guide too, until it's undone. Should the
+   second click be ignored?
+6. Opening the parade in one tab records a best score for whatever another tab goes on to draw.
+   Should it judge only the panel that joined it?
 
 ## How to play
 
@@ -20,13 +39,14 @@ It's written in Stet, whose pages are experimental. It has been tried only in Ch
 - **Repeat** mirrors or turns your stroke, and starts out as the design's own symmetry.
 - **Outline** traces the design, **Misses** dots the wrong cells, and **Hint** shows the designer's
   guide for the paper that you're holding. They cost nothing.
-- Press a guide's small picture to remove it. Any change can be undone until you leave the panel, or
-  another tab changes it.
+- Point at a guide's small picture, or tab to it, to see it on the panel, and press it to remove it.
+  Any change can be undone until you leave the panel, or another tab changes it.
 - **Join the parade** to be judged. Ribbons go to 70%, 80%, 90% and 95%.
 - Without a pointer, tab to the panel and use the arrows. Space pins a corner, and Enter ends a guide.
+  Escape or Undo drops an unfinished line. It waits while you're in another window, and a click ends it.
 
 There are 999 numbered designs on nine motifs, and a free panel with no design. The browser keeps
-each panel's guides and its best score in a parade.
+each panel's guides and its best score in a parade, even if it's killed.
 
 ## The rules that it keeps
 
@@ -41,6 +61,8 @@ The brief leaves some things open, and they're settled like this:
 - A panel with no guides is bare cardboard. It scores 0, and can't parade.
 - A stroke is tidied into straight runs between points that are half a cell apart at the finest, and
   its repeats are rounded to the same grid. That's the guide, and it's shown as a beaded cord.
+- Corners that are pinned with the keys aren't tidied, unless there are over 120. So pinning a hint's
+  corners gives just that guide, where dragging through them can leave a few dozen cells wrong.
 - A repeat that lands just halfway between two points takes the one that's anticlockwise about the
   middle. So in half cells, three turns repeat a dot at (100, 1) at (186, 149) and (14, 150).
 - A stroke's repeats are all one guide. One that's turned past the edge still counts from there.
@@ -49,6 +71,9 @@ The brief leaves some things open, and they're settled like this:
 - A numbered design never changes, since saved guides and best scores are measured against it.
 - Two tabs on one panel add to each other's guides. If a tab finds that it missed the other's work,
   it catches up, and drops a removal, a clearing, an Undo or a Redo that was meant for what it showed.
+  A tab writes the guides only when its own player changes them.
+- A panel starts from what earlier versions of the page saved. From its first change on, it's saved
+  in a place that those versions don't read.
 
 ### What's proved
 
@@ -65,20 +90,23 @@ The brief leaves some things open, and they're settled like this:
   is only tested.
 - After any adding, removing, clearing, undoing or redoing, the panel is fringed from just the
   strokes that remain, in their order. A stroke is added unless there are eight already.
-- Undo takes back the change that was just made, and Undo and Redo take each other back. Going back
-  several steps is only tested.
+- Undo takes back the change that was just made, and Undo and Redo take each other back. With no step
+  to take, as on a panel that has just been opened, they leave the strokes alone. Going back several
+  steps is only tested.
 - The score is the number of cells whose color is the design's. It's 10,000 just when all of them are.
   The ribbon is the highest that the score reaches, and the next is the lowest that it doesn't.
-- In every design, the designer's own strokes score 10,000.
+- In every design, the designer's own strokes score 10,000. That a player can lay them is only tested.
 - The painter is handed each cell's own paper, for its backing and its tuft. Painting is only tested.
 
 ### What's only tested
 
 - The table of sines and cosines. Every point of the panel is turned by every angle, and compared
   with a plain turn in floats.
-- That all 999 designs can be made, and stay as they are. site/src/designs/fingerprints.txt has a
-  fingerprint of each one's hints and cells.
-- How a drag becomes a stroke, and that the repeats shown while drawing are those that get laid.
+- The tables that say how each repeat turns or mirrors, and what each ribbon takes. The claims read
+  the same tables as the code.
+- That all 999 designs can be made, stay as they are, and have hints that can be pinned exactly.
+  site/src/designs/fingerprints.txt has a fingerprint of each one's hints and cells.
+- How a drag or the keys make a stroke, and that the repeats shown meanwhile are those that get laid.
 - Long runs of changes, Undo and Redo, against a plain list of versions.
 - Where the tufts go. On generated panels, no cell has two, and no tip reaches more than a cell past
   a border.
@@ -89,16 +117,16 @@ The brief leaves some things open, and they're settled like this:
   dancing are looked at only in a few spots.
 - The rest of what the page shows, and that it hands the rules the right strokes. Page tests draw
   with a mouse, fingers and keys, and read back the figures.
-- Saving, best scores, two tabs on one panel, small screens, and the setting for less motion. A
-  browser has no lock on what's saved, so if two tabs save within a few milliseconds, one change can
-  be lost.
+- Saving, best scores, two tabs on one panel, small screens, and the setting for less motion. Only
+  slow/real-browser.py kills the browser, or keeps a tab busy.
 
 Saved work is checked as it's read. If it has more than eight strokes, or a point off the panel, the
-panel opens bare.
+panel opens without it, and the next save keeps a copy of the text.
 
-Nobody has listened to the drums, and no test hears them. Speed was measured only without a GPU,
-where the parade ran at about 15 frames a second, nearly all of it spent filling pixels. With eight
-of the longest scribbles, each turned eight times, removing a guide took about a second and a half.
+Nobody has listened to the drums. slow/real-browser.py checks that they sound, and aren't clipped.
+Speed was measured only without a GPU, where the parade ran at about 15 frames a second, nearly all
+of it spent filling pixels. With eight of the longest scribbles, each turned eight times, removing a
+guide took about a second and a half.
 
 ## The code
 
