@@ -26,6 +26,26 @@ pub fn draw(tab: BrowserTab, paper: Paper, path: [(F64, F64)]) {
   tab.pointer_up()
 }
 
+// On No. 1 these score 4,536. There's no motion, so that a test can wait at little cost.
+pub fn open_four_dots() -> BrowserTab {
+  tab = open_workshop()
+  tab.set_reduced_motion(true)
+  for (paper, y) in [(Paper.red, 50.0), (:gold, 30.0), (:aqua, 18.0), (:blue, 5.0)] {
+    draw(tab, paper, [(50, y)])
+  }
+
+  tab
+}
+
+// The guides' small pictures are counted from 1.
+pub fn picture(number: Int) -> Text { css(".slots > :nth-child({number})") }
+
+pub fn papers_laid(tab: BrowserTab) -> List<Text> {
+  List.filled_by(tab.count(css(".slots button")), index => {
+    tab.name_of(picture(index + 1)).replace("Remove guide {index + 1}, ", "")
+  })
+}
+
 // The browser makes the picture in real time, which passes here only while the dancer's frames are
 // painted. So this allows for many of them, and stops as soon as the file comes.
 pub fn download_picture(tab: BrowserTab) -> TestFile {
@@ -36,6 +56,8 @@ pub fn download_picture(tab: BrowserTab) -> TestFile {
 
 pub fn cells_shown(tab: BrowserTab) -> Text { tab.texts(css(".cells")).join("") }
 
+pub fn scoring(right: Int) -> Text { "{right.with_commas()} of 10,000 cells" }
+
 // What the scoreboard should say for a panel with this paper in each column and row.
 pub fn cells_for(number: Number, paper_in: fn(Int, Int) -> Paper) -> Text {
   var right = 0
@@ -43,7 +65,7 @@ pub fn cells_for(number: Number, paper_in: fn(Int, Int) -> Paper) -> Text {
     if wanted == paper_in(cell % 100, cell / 100) { right += 1 }
   }
 
-  "{right.with_commas()} of 10,000 cells"
+  scoring(right)
 }
 
 // The paper that a square canvas shows at a position, in whatever light, or none where it's clear.

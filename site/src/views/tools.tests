@@ -1,5 +1,8 @@
 import test_tabs { BrowserTab, css, open_tab, wait }
-import ../helpers { board, cells_for, cells_shown, drag, draw, open_workshop, paper_shown }
+import ../helpers {
+  board, cells_for, cells_shown, drag, draw, open_four_dots, open_workshop, paper_shown,
+  papers_laid, picture, scoring,
+}
 import ../rules/paper { Paper }
 
 with test_tabs
@@ -87,6 +90,35 @@ test "removing a guide from the middle keeps the others in order" {
   draw(tab, :blue, [(90, 90)])
   tab.click("Remove guide 2, Gold")
   expect tab.is_visible("Remove guide 1, Aqua") and tab.is_visible("Remove guide 2, Blue")
+}
+
+test "a double click or a double tap removes just the guide that was pressed, as one step" {
+  set_time_limit(120s)
+  tab = open_four_dots()
+  if each(true, false) {
+    tab.double_click(picture(2))
+  } else {
+    tab.tap(picture(2))
+    wait(200ms)
+    tab.tap(picture(2))
+  }
+
+  expect papers_laid(tab) == ["Red", "Aqua", "Blue"] and cells_shown(tab) == scoring(4124)
+  tab.click("Undo")
+  expect cells_shown(tab) == scoring(4536)
+}
+
+test "presses a second apart remove two guides, and Undo and Redo take every press" {
+  set_time_limit(120s)
+  tab = open_four_dots()
+  tab.click(picture(2))
+  wait(1s)
+  tab.click(picture(2))
+  expect papers_laid(tab) == ["Red", "Blue"] and cells_shown(tab) == scoring(2111)
+  tab.double_click("Undo")
+  expect cells_shown(tab) == scoring(4536)
+  tab.double_click("Redo")
+  expect cells_shown(tab) == scoring(2111)
 }
 
 test "the keys can pick out a guide before it's removed" {
