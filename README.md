@@ -16,7 +16,7 @@ It's written in Stet, whose pages are experimental. It has been tried only in Ch
 
 ## Questions for the owner
 
-The brief settles none of these. The first five can cost a player some work.
+The brief settles none of these. The first four can cost a player some work.
 
 1. If two tabs both change one panel while one is still busy, the later save wins. A change keeps a
    tab busy for up to a second and a half, with the longest scribbles. Should only one tab at a time
@@ -27,9 +27,7 @@ The brief settles none of these. The first five can cost a player some work.
    saved work can't be read, the panel opens without it and says nothing. Should it ask first?
 4. An unfinished line is dropped if the focus moves to another control, or if another tab takes the
    last of the eight places. Should it wait instead?
-5. A double click on a guide's picture removes the next guide too, until it's undone. Should the
-   second click be ignored?
-6. Opening the parade in one tab records a best score for whatever another tab goes on to draw.
+5. Opening the parade in one tab records a best score for whatever another tab goes on to draw.
    Should it judge only the panel that joined it?
 
 ## How to play
@@ -68,6 +66,9 @@ The brief leaves some things open, and they're settled like this:
 - A stroke's repeats are all one guide. One that's turned past the edge still counts from there.
 - A stroke can be 500 cells long.
 - Where two cords cross, the earlier lies on top.
+- One press, single or double, removes one guide at most. A click, a tap or a key counts as the rest
+  of a double press if the browser says so, or if it comes within 0.6 seconds of the last, on the same
+  picture or within 30 pixels. Undo and Redo take a step for every press.
 - A numbered design never changes, since saved guides and best scores are measured against it.
 - Two tabs on one panel add to each other's guides. If a tab finds that it missed the other's work,
   it catches up, and drops a removal, a clearing, an Undo or a Redo that was meant for what it showed.
@@ -107,6 +108,7 @@ The brief leaves some things open, and they're settled like this:
 - That all 999 designs can be made, stay as they are, and have hints that can be pinned exactly.
   site/src/designs/fingerprints.txt has a fingerprint of each one's hints and cells.
 - How a drag or the keys make a stroke, and that the repeats shown meanwhile are those that get laid.
+- That one press removes one guide, for nine ways of pressing with a mouse, a finger and the keys.
 - Long runs of changes, Undo and Redo, against a plain list of versions.
 - Where the tufts go. On generated panels, no cell has two, and no tip reaches more than a cell past
   a border.
@@ -139,3 +141,5 @@ guide took about a second and a half.
 
 The page uses Stet's look, icons, dialog, tooltips, toasts, shortcuts and extra/undo. It leaves out
 extra/gestures and extra/zoomable, which turn a drag into panning, since here a drag has to draw.
+Stet's own guard against a double press needs a new button in the old one's place. The guides' buttons
+stay put, so that the focus does, and views/press.stet guards them, from the keys too.

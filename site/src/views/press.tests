@@ -96,6 +96,25 @@ test "a double tap removes one guide even if the first tap moves Clear under the
   expect papers_laid(tab).join(" ") == "Red Red Red Red Red Red Red"
 }
 
+test "presses of any kind that are a second apart each remove a guide" {
+  set_time_limit(120s)
+  tab = open_with(Paper.all[..5])
+  tab.tap(picture(2))
+  wait(1s)
+  tab.tap(picture(2))
+  wait(1s)
+  tab.press_in(picture(2), "enter")
+  wait(1s)
+  tab.press("enter")
+  expect papers_laid(tab) == ["Gold"]
+}
+
+test "a click that the browser calls a double is one, however slow" {
+  first = Press(1, PointerEvent { click_count: 1 })
+  expect Press(1, PointerEvent { click_count: 2, time_stamp: 900 }).repeats(first)
+  expect not Press(1, PointerEvent { click_count: 1, time_stamp: 900 }).repeats(first)
+}
+
 test "presses on different pictures each remove a guide, however fast" {
   set_time_limit(120s)
   tab = open_with(Paper.all[..5])

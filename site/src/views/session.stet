@@ -6,6 +6,7 @@ import ../rules/score { score }
 import ../rules/stroke { Fold, Stroke }
 import ../rules/trace { Trace }
 import ../rules/vector { Vector }
+import ./press { Press }
 import ./saved { saved_work }
 
 pub type Step = add(Stroke) | remove(Size) | clear | undo | redo
@@ -32,6 +33,9 @@ pub helper session(project: Project) {
 
   // This is the guide whose button has the pointer or the focus. It's picked out on the board.
   pub var singled_out: Size? = none
+
+  // This is the latest press on a guide's picture, unless there's been another step since.
+  var last_press: Press? = none
 
   pub live right = if @design is some(design) { score(@bench.panel, design.target) } else { 0 }
   pub live best = @saved.best
@@ -65,9 +69,16 @@ pub helper session(project: Project) {
 
   pub fn cancel_line() { @trace = none }
 
+  // The next guide takes the removed one's place, where the rest of a double press would hit it.
+  pub fn remove_by(press: Press) {
+    if not press.repeats(@last_press) { change(:remove(press.index)) }
+    @last_press = press
+  }
+
   pub fn change(step: Step) {
     @trace = none
     @singled_out = none
+    @last_press = none
 
     // A tab that was frozen may have missed another's work. A new line can be added to that, but
     // any other step was meant for the guides that were showing.

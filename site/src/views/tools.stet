@@ -4,6 +4,7 @@ import ../rules/bench { most_guides }
 import ../rules/stroke { Fold, Stroke }
 import ../rules/vector { xy }
 import ./paths { stroke_path, svg_path }
+import ./press { Press }
 import ./session { Aid, session }
 
 // Each way of repeating is pictured by what it does to this flick.
@@ -92,7 +93,7 @@ view GuideButton(work: session, index: Size, stroke: Stroke) {
     on.pointerleave={work.single_out(none)}
     on.focus={work.single_out(index)}
     on.blur={work.single_out(none)}
-    on.click={work.change(:remove(index))}
+    on.click={work.remove_by(Press(index, event))}
   >
     <svg viewBox="-8 -8 116 116" aria-hidden="true">
       <path d={stroke_path(stroke)} style.color={stroke.paper.color}/>
