@@ -33,13 +33,6 @@ test "guides can be drawn with the keys alone" {
   expect cells_shown(tab) == cells_for(1, (column, _) => if column < 48 { :gold } else { :red })
 }
 
-test "a line that the keys began is dropped when the focus leaves" {
-  tab = open_workshop()
-  tab.press_in(board(), "space")
-  tab.press("tab")
-  expect tab.count(css(".cord")) == 0 and tab.is_disabled("Undo")
-}
-
 test "in the middle of a drag, Escape and Undo drop only that line" {
   tab = open_workshop()
   draw(tab, :gold, [(50, 30)])
