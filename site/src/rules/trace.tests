@@ -99,3 +99,23 @@ test "a line with more pins than a stroke has room for is tidied" {
   expect points_of(pinned(upright[..most_points])) == upright[..most_points]
   expect points_of(pinned(upright)) == [at(50, 0), at(50, most_points)]
 }
+
+type Move = pin(u8, u8) | extend(u8, u8) | pull_straight(u8, u8)
+
+test "nothing that's done to a line takes away a corner that was pinned" (moves: List<Move>) {
+  var trace = Trace(center), kept = [center].list()
+  for move in moves {
+    match move {
+      :pin(x, y) => trace.pin(xy(F64(x), F64(y)))
+      :extend(x, y) => trace.extend(xy(F64(x), F64(y)))
+      :pull_straight(x, y) => trace.pull_straight(xy(F64(x), F64(y)))
+    }
+
+    expect trace.path[..min(kept.size, trace.path.size)] == kept
+    if move is :pin(_, _) { kept = copy trace.path }
+
+    // Whatever was pulled straight, the cord that's left is what the line hasn't used.
+    runs = List.filled_by(trace.path.size - 1, index => trace.path[index + 1] - trace.path[index])
+    expect (runs.sum(run => run.length()) + trace.cord_left).is_near(cord_length, 1e-6)
+  }
+}

@@ -1,7 +1,8 @@
 // A line that the keys began waits while the player does other things.
-import test_tabs { BrowserTab, css }
+import random
+import test_tabs { BrowserTab, css, role }
 import ../helpers {
-  board, cells_shown, draw, open_four_dots, open_workshop, papers_laid, picture, scoring,
+  board, cells_shown, drag, draw, open_four_dots, open_workshop, papers_laid, picture, scoring,
 }
 
 with test_tabs
@@ -103,4 +104,140 @@ test "a line waits for room if another tab has taken the last place" {
   tab.press("enter")
   expect papers_laid(tab) == eight[1..] + ["Red"]
   expect path_of_guide(tab, 8)?.starts_with("{begun}h0") == true
+}
+
+// It goes by what's on the page, so a control that's added later is tried too.
+test "no button but Undo loses a line, whether it's clicked or pressed with the keys" {
+  set_time_limit(300s)
+  (tab, uses_keys) = (open_four_dots(), each(false, true))
+  begin_line(tab)
+  var names = List<Text>()
+  loop {
+    tab.press("tab")
+    if tab.is_focused(board()) { break }
+    if tab.count(css("button:focus")) == 1 { names.push(tab.name_of(css(":focus"))) }
+  }
+
+  // The later guides go first, so that the others keep their names. Two are left for the parade.
+  spared = ["Undo", "Clear the panel", "Remove guide 1, Red", "Remove guide 2, Gold"]
+  expect names.size == 22
+  for name in names.reversed().filter(name => not spared.has(name)) + ["Clear the panel"] {
+    if uses_keys { tab.press_in(name, "enter") } else { tab.click(name) }
+    if tab.count(role(:dialog)) == 1 { tab.press("escape") }
+    if tab.is_visible("Keep working") { tab.click("Keep working") }
+    expect (name, shows_line(tab)) == (name, true)
+  }
+
+  tab.click("Mirror")
+  tab_back(tab)
+  end_to_the_right(tab)
+  expect papers_laid(tab).size == 1 and path_of_guide(tab, 1) == mirrored_hook
+}
+
+type Errand =
+  | tab_away
+  | redo
+  | remove
+  | clear
+  | parade_and_back
+  | rest_the_mouse_on_the_panel
+  | interrupted_touch
+  | other_tab_clears
+  | end_when_full
+  | end_when_full_unheard
+
+fn store_dots(tab: BrowserTab, count: Int, is_heard: Bool) {
+  dots = List.filled_by(
+    count,
+    x => "\{\"paper\":\"blue\",\"fold\":\"single\",\"points\":[\{\"x\":{x},\"y\":9\}]\}",
+  )
+  tab.store(:unsent, "panel-1", "\{\"strokes\":[{dots.join(",")}]\}", is_heard: is_heard)
+}
+
+fn run_errand(tab: BrowserTab, errand: Errand) {
+  is_bare = papers_laid(tab).is_empty()
+  match errand {
+    :tab_away => tab.press("tab")
+    :redo => tab.press("ctrl+shift+z")
+    :remove => if not is_bare { tab.click(picture(1)) }
+    :clear => if not is_bare { tab.click("Clear the panel") }
+    :parade_and_back => if not is_bare {
+      tab.click("Join the parade")
+      tab.back()
+    }
+    :rest_the_mouse_on_the_panel => {
+      tab.click("Gold")
+      tab.point_at(board(), 90, 10)
+    }
+    :interrupted_touch => {
+      tab.finger_down(board(), 20, 20)
+      tab.finger_move(board(), 40, 40)
+      tab.cancel_touch()
+    }
+    :other_tab_clears => store_dots(tab, 0, true)
+    :end_when_full | :end_when_full_unheard => {
+      store_dots(tab, 8, errand == :end_when_full)
+      tab.click("Red")
+      tab_back(tab)
+      tab.press("enter")
+      expect papers_laid(tab).size == 8 and tab.is_visible(full_notice)
+      tab.click(picture(8))
+    }
+  }
+}
+
+test "after any errands, the keys go on from the line's last corner" {
+  set_time_limit(300s)
+  tab = open_four_dots()
+  var rng = random.new(1)
+  for last in Errand.all {
+    store_dots(tab, 3, true)
+    tab.click("Red")
+    tab.focus(board())
+    tab.point_at(board(), 50, 50)
+    tab.press("space")
+    for _ in 0..10 { tab.press("up") }
+    tab.press("space")
+    errands = List.filled_by(2, _ => Errand.all[rng.below(Errand.all.size)]) + [last]
+    for errand in errands {
+      run_errand(tab, errand)
+      expect (errand, shows_line(tab)) == (errand, true)
+    }
+
+    tab.press_in("Mirror", "enter")
+    tab_back(tab)
+    end_to_the_right(tab)
+    expect (errands, path_of_guide(tab, papers_laid(tab).size)) == (errands, mirrored_hook)
+  }
+}
+
+test "a drag with Shift adds a straight run to a waiting line" {
+  tab = open_workshop()
+  begin_line(tab)
+  tab.click("No repeat")
+  tab.key_down("shift")
+  drag(tab, [(70, 30), (90, 10), (70, 60)])
+  tab.pointer_up()
+  expect path_of_guide(tab, 1) == "{begun} 70.0,30.0 70.0,60.0h0"
+}
+
+test "Escape drops a waiting line wherever the focus is, and so does leaving or a reload" {
+  set_time_limit(180s)
+  tab = open_workshop()
+  tab.set_reduced_motion(true)
+  begin_line(tab)
+  tab.press("tab")
+  tab.focus("Mirror")
+  expect shows_line(tab)
+  match each("Escape", "Reload", "Next panel", "All panels") {
+    "Escape" => tab.press("escape")
+    "Reload" => tab.reload()
+    link => {
+      tab.click(link)
+      expect not shows_line(tab)
+      tab.back()
+    }
+  }
+
+  expect not shows_line(tab) and tab.is_disabled("Undo") and papers_laid(tab) == []
 }
