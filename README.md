@@ -16,7 +16,7 @@ It's written in Stet, whose pages are experimental. It has been tried only in Ch
 
 ## Questions for the owner
 
-The brief settles none of these. The first four can cost a player some work.
+The brief settles none of these. The first three can cost a player some work.
 
 1. If two tabs both change one panel while one is still busy, the later save wins. A change keeps a
    tab busy for up to a second and a half, with the longest scribbles. Should only one tab at a time
@@ -25,9 +25,7 @@ The brief settles none of these. The first four can cost a player some work.
    the history be saved?
 3. If the storage is full, the page says so, and what wasn't saved goes when the panel is left. If
    saved work can't be read, the panel opens without it and says nothing. Should it ask first?
-4. An unfinished line is dropped if the focus moves to another control, or if another tab takes the
-   last of the eight places. Should it wait instead?
-5. Opening the parade in one tab records a best score for whatever another tab goes on to draw.
+4. Opening the parade in one tab records a best score for whatever another tab goes on to draw.
    Should it judge only the panel that joined it?
 
 ## How to play
@@ -41,7 +39,8 @@ The brief settles none of these. The first four can cost a player some work.
   Any change can be undone until you leave the panel, or another tab changes it.
 - **Join the parade** to be judged. Ribbons go to 70%, 80%, 90% and 95%.
 - Without a pointer, tab to the panel and use the arrows. Space pins a corner, and Enter ends a guide.
-  Escape or Undo drops an unfinished line. It waits while you're in another window, and a click ends it.
+  Escape or Undo drops an unfinished line. Otherwise it waits while you do other things, and a click
+  on the panel ends it.
 
 There are 999 numbered designs on nine motifs, and a free panel with no design. The browser keeps
 each panel's guides and its best score in a parade, even if it's killed.
@@ -65,6 +64,15 @@ The brief leaves some things open, and they're settled like this:
   middle. So in half cells, three turns repeat a dot at (100, 1) at (186, 149) and (14, 150).
 - A stroke's repeats are all one guide. One that's turned past the edge still counts from there.
 - A stroke can be 500 cells long.
+- While its panel is open, a line that the keys began is lost only by Escape or Undo, which then takes
+  back nothing else. It waits, still shown, wherever the focus goes, and through removing, clearing,
+  the help and the parade, which doesn't judge it. Redo does nothing meanwhile. It isn't saved, so a
+  reload drops it, and so does leaving for another panel or the gallery.
+- A waiting line is shown with the paper and repeat that are chosen now, and laid with those that are
+  chosen when it ends. Back on the panel, the keys go on from its last corner. A drag adds to it, with
+  or without Shift, and a touch that's interrupted leaves it as it was.
+- If another tab has taken the last place, ending a line lays nothing, however it was drawn. The page
+  says that the panel is full, and the line waits, with its last corner, to be ended when there's room.
 - Where two cords cross, the earlier lies on top.
 - One press, single or double, removes one guide at most. A click, a tap or a key counts as the rest
   of a double press if the browser says so, or if it comes within 0.6 seconds of the last, on the same
@@ -94,6 +102,8 @@ The brief leaves some things open, and they're settled like this:
 - Undo takes back the change that was just made, and Undo and Redo take each other back. With no step
   to take, as on a panel that has just been opened, they leave the strokes alone. Going back several
   steps is only tested.
+- Pinning, dragging and pulling straight never change an unfinished line up to its last pinned corner.
+  That the page holds on to the line is only tested.
 - The score is the number of cells whose color is the design's. It's 10,000 just when all of them are.
   The ribbon is the highest that the score reaches, and the next is the lowest that it doesn't.
 - In every design, the designer's own strokes score 10,000. That a player can lay them is only tested.
@@ -108,6 +118,7 @@ The brief leaves some things open, and they're settled like this:
 - That all 999 designs can be made, stay as they are, and have hints that can be pinned exactly.
   site/src/designs/fingerprints.txt has a fingerprint of each one's hints and cells.
 - How a drag or the keys make a stroke, and that the repeats shown meanwhile are those that get laid.
+- That a line waits, through every button but Undo, and through mixed errands.
 - That one press removes one guide, for nine ways of pressing with a mouse, a finger and the keys.
 - Long runs of changes, Undo and Redo, against a plain list of versions.
 - Where the tufts go. On generated panels, no cell has two, and no tip reaches more than a cell past

@@ -19,8 +19,18 @@ pub type Trace {
   pub readonly path: List<Vector>,
   cord_left: F64 = cord_length,
   is_freehand: Bool = false,
+
+  // This much of the path, and of the cord, was settled by the last corner that was pinned.
+  pinned: Size = 1,
+  cord_left_at_pin: F64 = cord_length,
 }
-  claim @path.size > 0
+  claim 0 < @pinned <= @path.size
+
+// All of the earlier line is still there, as far as its last pin.
+spec fn keeps_pins(later: Trace, earlier: Trace) -> Bool {
+  later.pinned >= earlier.pinned
+    and identical(later.path[..earlier.pinned], earlier.path[..earlier.pinned])
+}
 
 pub fn Trace.new(start: Vector) -> Trace { Trace { path: [start.kept_on_panel()] } }
 
@@ -29,11 +39,19 @@ pub fn Trace.end(self) -> Vector { @path[@path.size - 1] }
 pub fn Trace.is_out_of_cord(self) -> Bool { @cord_left < shortest_move }
 
 pub fn Trace.extend(edit self, toward: Vector) {
+  claim keeps_pins(self, old self)
+
   if @run_toward(toward, shortest_move) { @is_freehand = true }
 }
 
 // A corner that's pinned is meant, however near the last it is or however little the line bends.
-pub fn Trace.pin(edit self, corner: Vector) { _ = @run_toward(corner, shortest_pin) }
+pub fn Trace.pin(edit self, corner: Vector) {
+  claim keeps_pins(self, old self) and @pinned == @path.size
+
+  _ = @run_toward(corner, shortest_pin)
+  @pinned = @path.size
+  @cord_left_at_pin = @cord_left
+}
 
 // Returns false, and does nothing, if the run would be too short.
 fn Trace.run_toward(edit self, toward: Vector, shortest: F64) -> Bool {
@@ -46,9 +64,12 @@ fn Trace.run_toward(edit self, toward: Vector, shortest: F64) -> Bool {
   true
 }
 
-// Replaces the line with a straight one from where it began.
+// Replaces what's been drawn since the last pin with a straight run.
 pub fn Trace.pull_straight(edit self, toward: Vector) {
-  self = Trace(@path[0])
+  claim keeps_pins(self, old self)
+
+  @path.truncate(@pinned)
+  @cord_left = @cord_left_at_pin
   @extend(toward)
 }
 

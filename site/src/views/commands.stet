@@ -27,10 +27,9 @@ pub fn commands_for(work: session) -> List<Command<Shortcut>> {
 
 pub fn run(work: session, shortcut: Shortcut) {
   match shortcut {
-    // While a line is being drawn, that's the thing to undo, and there's nothing to redo.
-    :undo if work.trace is none => work.change(:undo)
-    :undo | :cancel => work.cancel_line()
-    :redo => if work.trace is none { work.change(:redo) }
+    :undo => work.change(:undo)
+    :redo => work.change(:redo)
+    :cancel => work.cancel_line()
     :paper(paper) => work.choose_paper(paper)
     :toggle(aid) => work.toggle(aid)
   }

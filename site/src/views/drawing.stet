@@ -1,5 +1,6 @@
 // The top layer of the board, which hears the pointer and the keys, and shows the line being drawn.
 import browser
+import ../rules/trace { Trace }
 import ../rules/vector { Vector, center, panel_size, xy }
 import ./paths { stroke_path, svg_path }
 import ./session { session }
@@ -8,10 +9,15 @@ pub view DrawingLayer(work: session) {
   // Only the pointer that began a line may go on with it, so a resting palm does nothing.
   var drawer: Int? = none
   var tip: Vector? = none
+  var has_focus = false
+
+  // This is the line that was waiting when the pointer came down, if one was.
+  var waiting: Trace? = none
 
   fn press(event: PointerEvent) {
     if event.button != 0 or (@drawer else event.id) != event.id { return }
     @drawer = event.id
+    @waiting = work.trace
     work.pin_corner(position_of(event))
   }
 
@@ -43,16 +49,22 @@ pub view DrawingLayer(work: session) {
     event.prevent_default()
   }
 
+  // The keys go on from a waiting line's last corner, even if the mouse is resting on the panel.
+  fn arrive() {
+    if not @has_focus and @drawer is none and work.trace is not none { @tip = none }
+    @has_focus = true
+  }
+
   fn leave() {
-    // A blur also comes when the player looks at another window, and the line should wait for that.
+    // A blur also comes when the player looks at another window, and the tip stays put for that.
     if document.active_element?.matches(".drawing") == true { return }
     @tip = none
-    if @drawer is none { work.cancel_line() }
+    @has_focus = false
   }
 
   fn interrupt() {
     @drawer = none
-    work.cancel_line()
+    work.restore_line(@waiting)
   }
 
   <svg
@@ -68,6 +80,7 @@ pub view DrawingLayer(work: session) {
     on.pointercancel={if @drawer == event.id { interrupt() }}
     on.pointerleave={@tip = none}
     on.keydown={press_key(event)}
+    on.focus={arrive()}
     on.blur={leave()}
   >
     if work.aids.has(:hint) and work.design?.stroke_in(work.paper) is some(stroke) {

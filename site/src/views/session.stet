@@ -28,7 +28,7 @@ pub helper session(project: Project) {
   pub var fold = @design?.motif.fold else Fold.six
   pub var aids: List<Aid> = [:outline]
 
-  // This is the line that's being drawn, if there is one.
+  // This is the line that's being drawn, if there is one. It waits through any other work.
   pub var trace: Trace? = none
 
   // This is the guide whose button has the pointer or the focus. It's picked out on the board.
@@ -39,6 +39,10 @@ pub helper session(project: Project) {
 
   pub live right = if @design is some(design) { score(@bench.panel, design.target) } else { 0 }
   pub live best = @saved.best
+
+  // While there's a line, that's the thing to undo, and there's nothing to redo.
+  pub live can_undo = @trace is not none or @bench.can_undo()
+  pub live can_redo = @trace is none and @bench.can_redo()
 
   pub fn choose_paper(chosen: Paper) { @paper = chosen }
   pub fn choose_fold(chosen: Fold) { @fold = chosen }
@@ -64,10 +68,15 @@ pub helper session(project: Project) {
   }
 
   pub fn finish_line() {
-    if @trace.take() is some(line) { change(:add(line.stroke(@paper, @fold))) }
+    if @trace is some(line) { change(:add(line.stroke(@paper, @fold))) }
   }
 
   pub fn cancel_line() { @trace = none }
+
+  // This takes back a drag, unless the player has dropped the whole line since it began.
+  pub fn restore_line(earlier: Trace?) {
+    if @trace is not none { @trace = earlier }
+  }
 
   // The next guide takes the removed one's place, where the rest of a double press would hit it.
   pub fn remove_by(press: Press) {
@@ -76,7 +85,11 @@ pub helper session(project: Project) {
   }
 
   pub fn change(step: Step) {
-    @trace = none
+    if @trace is not none and step is :undo | :redo {
+      if step is :undo { cancel_line() }
+      return
+    }
+
     @singled_out = none
     @last_press = none
 
@@ -87,7 +100,12 @@ pub helper session(project: Project) {
     if @bench.strokes != shown and step is not :add(_) { return }
 
     match step {
-      :add(stroke) => @bench.add(stroke)
+      // Another tab has taken the last place, so the line waits.
+      :add(_) if @bench.is_full() => return
+      :add(stroke) => {
+        @bench.add(stroke)
+        @trace = none
+      }
       :remove(index) => @bench.remove(index)
       :clear => @bench.clear()
       :undo => @bench.undo()

@@ -64,10 +64,10 @@ pub view GuideList(work: session) {
   <section class="guides" aria-label="Guides" tabindex="-1">
     <header>
       <h2>"Guides " <span>"{@strokes.size} of {most_guides}"</span></h2>
-      <Tool label="Undo" disabled={not work.bench.can_undo()} on.click={work.change(:undo)}>
+      <Tool label="Undo" disabled={not work.can_undo} on.click={work.change(:undo)}>
         <Icon name={icons.undo_2}/>
       </Tool>
-      <Tool label="Redo" disabled={not work.bench.can_redo()} on.click={work.change(:redo)}>
+      <Tool label="Redo" disabled={not work.can_redo} on.click={work.change(:redo)}>
         <Icon name={icons.redo_2}/>
       </Tool>
       <Tool label="Clear the panel" disabled={@strokes.is_empty()} on.click={work.change(:clear)}>

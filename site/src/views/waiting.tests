@@ -229,8 +229,18 @@ test "Escape drops a waiting line wherever the focus is, and so does leaving or 
   tab.press("tab")
   tab.focus("Mirror")
   expect shows_line(tab)
-  match each("Escape", "Reload", "Next panel", "All panels") {
-    "Escape" => tab.press("escape")
+  match each("Escape", "Escape after the help", "Reload", "Next panel", "All panels") {
+    "Escape" => {
+      expect tab.is_visible(role(:tooltip))
+      tab.press("escape")
+      expect not tab.is_visible(role(:tooltip))
+    }
+    "Escape after the help" => {
+      tab.click("How to play")
+      tab.press("escape")
+      expect shows_line(tab) and tab.count(role(:dialog)) == 0
+      tab.press("escape")
+    }
     "Reload" => tab.reload()
     link => {
       tab.click(link)

@@ -18,6 +18,14 @@ pub view Workshop(work: session) {
   live next_step =
     work.design.map(design => advice(work.bench, design.target)) else free_advice(work.bench)
 
+  // A tooltip that's showing would keep Escape from the shortcuts.
+  task hear_escape {
+    run while work.trace is not none and not @shows_help
+
+    await Window.wait_for_key("Escape")
+    run(work, :cancel)
+  }
+
   <main
     class="workshop"
     on.keydown={if @listener.press(event, @commands) is some(shortcut) { run(work, shortcut) }}
@@ -31,7 +39,9 @@ pub view Workshop(work: session) {
       <GuideList work={work}/>
       if work.design is not none { <AidPicker work={work}/> }
       <p class="advice" role="status">
-        if work.trace?.is_out_of_cord() == true {
+        if work.trace is not none and work.bench.is_full() {
+          "The panel is full. Remove a guide to make room for your line."
+        } else if work.trace?.is_out_of_cord() == true {
           "That's the end of the cord, so let go to lay it."
         } else {
           {@next_step}
