@@ -38,6 +38,29 @@ test "saved work that's damaged gives a bare panel" {
   expect tab.texts(css(".guides h2")) == ["Guides 0 of 8"]
 }
 
+const unreadable_notice = "This panel's saved guides couldn't be read."
+
+fn red_dots(count: Int) -> Text {
+  dots = List.filled(count, `{"paper":"red","fold":"single","points":[{"x":9,"y":9}]}`)
+  "\{\"strokes\":[{dots.join(",")}]\}"
+}
+
+test "guides that can't be read get a notice, until the panel is changed" {
+  set_time_limit(120s)
+  tab = open_workshop(address: "/?panel=3")
+  tab.store(:unsent, "panel-3", red_dots(9), is_heard: false)
+  tab.reload()
+  expect tab.texts(css(".guides h2")) == ["Guides 0 of 8"] and tab.is_visible(unreadable_notice)
+  tab.click("Next panel")
+  wait(1s)
+  expect not tab.is_visible(unreadable_notice)
+  tab.click("Previous panel")
+  expect tab.is_visible(unreadable_notice)
+  tab.tap(css(".drawing"))
+  tab.reload()
+  expect tab.texts(css(".guides h2")) == ["Guides 1 of 8"] and not tab.is_visible(unreadable_notice)
+}
+
 test "a best score outlasts guides that can't be read, and their text is kept" {
   set_time_limit(120s)
   tab = open_workshop()
