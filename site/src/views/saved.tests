@@ -1,5 +1,7 @@
-import test_tabs { BrowserTab, css, wait }
-import ../helpers { cells_for, cells_shown, drag, draw, open_workshop, paper_shown }
+import test_tabs { BrowserTab, TabStorageArea, css, role, wait }
+import ../helpers {
+  board, cells_for, cells_shown, drag, draw, open_workshop, paper_shown, papers_laid,
+}
 import ../rules/paper { Paper }
 
 with test_tabs
@@ -56,9 +58,58 @@ test "guides that can't be read get a notice, until the panel is changed" {
   expect not tab.is_visible(unreadable_notice)
   tab.click("Previous panel")
   expect tab.is_visible(unreadable_notice)
-  tab.tap(css(".drawing"))
+  tab.tap(board())
   tab.reload()
   expect tab.texts(css(".guides h2")) == ["Guides 1 of 8"] and not tab.is_visible(unreadable_notice)
+}
+
+// Each has the text that's saved, and how many guides can be read from it.
+fn kinds_of_save() -> List<(Text?, Int?)> {
+  [
+    (none, none),
+    (red_dots(0), 0),
+    (red_dots(2), 2),
+    (red_dots(9), none),
+    (red_dots(1).replace("9", "230"), none),
+    (red_dots(1).replace("red", "mauve"), none),
+    (red_dots(1)[..20], none),
+    ("", none),
+  ]
+}
+
+test "the notice shows just when the latest save can't be read, whichever version made it" {
+  set_time_limit(300s)
+  tab = open_workshop()
+  tab.set_reduced_motion(true)
+  for (earlier, earlier_count) in kinds_of_save() {
+    for (latest, latest_count) in kinds_of_save()[..if earlier is none { 8 } else { 4 }] {
+      tab.store(:local, "panel-1", earlier, is_heard: false)
+      tab.store(:unsent, "panel-1", latest, is_heard: false)
+      tab.reload()
+      is_lost = (latest else earlier) is not none
+        and (if latest is none { earlier_count } else { latest_count }) is none
+      expect (earlier, latest, tab.is_visible(unreadable_notice)) == (earlier, latest, is_lost)
+      expect papers_laid(tab).size == (latest_count else earlier_count else 0)
+    }
+  }
+}
+
+test "only a change to the panel ends the notice, and undoing it doesn't bring it back" {
+  set_time_limit(120s)
+  tab = open_workshop()
+  tab.set_reduced_motion(true)
+  tab.store(each(TabStorageArea.local, TabStorageArea.unsent), "panel-1", red_dots(9))
+  tab.focus(board())
+  for key in ["ctrl+z", "ctrl+shift+z", "2", "space", "ctrl+z"] { tab.press(key) }
+  tab.visit("/?panel=1&parade")
+  wait(1m)
+  expect tab.is_visible(unreadable_notice) and tab.count(role(:dialog)) == 0
+  draw(tab, :gold, [(50, 50)])
+  tab.click("Undo")
+  wait(1s)
+  expect not tab.is_visible(unreadable_notice)
+  tab.reload()
+  expect not tab.is_visible(unreadable_notice)
 }
 
 test "a best score outlasts guides that can't be read, and their text is kept" {
