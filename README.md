@@ -23,8 +23,8 @@ The brief settles none of these. The first three can cost a player some work.
    be able to edit a panel?
 2. Undo is forgotten at a reload or on leaving a panel, so Clear and then Next panel is final. Should
    the history be saved?
-3. If the storage is full, the page says so, and what wasn't saved goes when the panel is left. If
-   saved work can't be read, the panel opens without it and says nothing. Should it ask first?
+3. If the storage is full, the page says so, and what wasn't saved goes when the panel is left.
+   Should it ask first?
 4. Opening the parade in one tab records a best score for whatever another tab goes on to draw.
    Should it judge only the panel that joined it?
 
@@ -83,6 +83,10 @@ The brief leaves some things open, and they're settled like this:
   A tab writes the guides only when its own player changes them.
 - A panel starts from what earlier versions of the page saved. From its first change on, it's saved
   in a place that those versions don't read.
+- Saved work is checked as it's read. If it's damaged, or has more than eight strokes or a point off
+  the panel, the panel opens without it, with a notice that stays until it's dismissed. That goes for
+  what earlier versions saved too. The notice comes each time that the panel is opened, until a change
+  is saved, which also keeps a copy of the text.
 
 ### What's proved
 
@@ -130,11 +134,8 @@ The brief leaves some things open, and they're settled like this:
   dancing are looked at only in a few spots.
 - The rest of what the page shows, and that it hands the rules the right strokes. Page tests draw
   with a mouse, fingers and keys, and read back the figures.
-- Saving, best scores, two tabs on one panel, small screens, and the setting for less motion. Only
-  slow/real-browser.py kills the browser, or keeps a tab busy.
-
-Saved work is checked as it's read. If it has more than eight strokes, or a point off the panel, the
-panel opens without it, and the next save keeps a copy of the text.
+- Saving, the notice of an unreadable save, best scores, two tabs on one panel, small screens, and
+  the setting for less motion. Only slow/real-browser.py kills the browser, or keeps a tab busy.
 
 Nobody has listened to the drums. slow/real-browser.py checks that they sound, and aren't clipped.
 Speed was measured only without a GPU, where the parade ran at about 15 frames a second, nearly all

@@ -37,6 +37,14 @@ view OpenPanel(project: Project) {
     router.replace("?panel={project.slug()}")
   }
 
+  // A toast that has a button goes when its task stops, so it's never left over another panel.
+  task warn {
+    run while @work.has_unreadable_save
+
+    notice = "This panel's saved guides couldn't be read."
+    _ = await toasts.show_with_button(notice, "OK", kind: :warning, duration: 0s)
+  }
+
   task remember {
     if project is :numbered(number) { @latest.set(number) }
   }

@@ -33,6 +33,11 @@ pub helper saved_work(project: Project, on.outside_change) {
   pub live strokes = @saved.value.strokes
   pub live best = max(@saved.value.best, @judged.value.best)
 
+  // An earlier version's save matters only until there's a later one. Neither matters once the
+  // player has made a change, even if it failed to save.
+  pub live is_unreadable = not @saved.has_failed
+    and (@saved.is_unreadable or (@saved.found is none and @earlier.is_unreadable))
+
   pub fn read_again() {
     @earlier.read_again()
     @saved.read_again()

@@ -112,6 +112,15 @@ test "only a change to the panel ends the notice, and undoing it doesn't bring i
   expect not tab.is_visible(unreadable_notice)
 }
 
+test "a change ends the notice even when the storage is full" {
+  tab = open_workshop()
+  tab.store(each(TabStorageArea.local, TabStorageArea.unsent), "panel-1", red_dots(9))
+  tab.set_storage_full(true)
+  expect tab.is_visible(unreadable_notice)
+  draw(tab, :gold, [(50, 50)])
+  expect not tab.is_visible(unreadable_notice)
+}
+
 test "a best score outlasts guides that can't be read, and their text is kept" {
   set_time_limit(120s)
   tab = open_workshop()

@@ -39,6 +39,7 @@ pub helper session(project: Project) {
 
   pub live right = if @design is some(design) { score(@bench.panel, design.target) } else { 0 }
   pub live best = @saved.best
+  pub live has_unreadable_save = @saved.is_unreadable
 
   // While there's a line, that's the thing to undo, and there's nothing to redo.
   pub live can_undo = @trace is not none or @bench.can_undo()
@@ -85,8 +86,10 @@ pub helper session(project: Project) {
   }
 
   pub fn change(step: Step) {
-    if @trace is not none and step is :undo | :redo {
-      if step is :undo { cancel_line() }
+    // With no step to take, nothing is saved either, since that would replace an unreadable save.
+    if (step is :undo and not @can_undo) or (step is :redo and not @can_redo) { return }
+    if step is :undo and @trace is not none {
+      cancel_line()
       return
     }
 
