@@ -4,7 +4,7 @@ import test_tabs { BrowserTab, TestColor, css, wait }
 import ../art/color { color_of }
 import ../art/helpers as pictures { Picture, expect_fringe, is_on_border, looks_like, read_png }
 import ../designs/design { numbered }
-import ../helpers { download_picture, open_workshop }
+import ../helpers { cells_shown, download_picture, draw, open_workshop, scoring }
 import ../rules/bench { Bench }
 import ../rules/helpers as points { at }
 import ../rules/panel { Guide }
@@ -105,6 +105,38 @@ test "the dancer carries the player's own panel, in every cell" {
     ),
     most_overhung: 0.1,
   )
+}
+
+// How many of 25 spots around a position show the flat blue that's under the strands.
+fn flat_spots(x: F64, y: F64, color_at: fn(F64, F64) -> TestColor) -> Int {
+  backing = color_of(:blue) * 0.8
+  steps = [-0.3, -0.15, 0.0, 0.15, 0.3]
+  steps.flat_map(across => steps.map(down => color_at(x + across, y + down))).count(pixel => {
+    (F64(pixel.g) - backing.green).abs() <= 1.0 and (F64(pixel.b) - backing.blue).abs() <= 1.0
+  })
+}
+
+// The last position is beside a repeat that's on the panel.
+fn expect_strands_at_edges(color_at: fn(F64, F64) -> TestColor) {
+  for (x, y) in [(45.0, 99.0), (43.0, 99.0), (1.0, 62.0), (1.0, 58.0), (1.0, 66.0), (99.0, 73.0)] {
+    expect flat_spots(x, y, color_at) <= 5
+  }
+}
+
+test "strands reach the edge beside a repeat that lies past it, in all three pictures" {
+  set_time_limit(300s)
+  tab = open_workshop()
+  draw(tab, :blue, [(85.5, 9.5)])
+  expect cells_shown(tab) == scoring(1953)
+  wait(3s)
+  board = square(tab, ".fringe")
+  expect_strands_at_edges((x, y) => board.color_at(x, y))
+  tab.set_reduced_motion(true)
+  picture = saved_picture(tab)
+  expect_strands_at_edges((x, y) => picture.color_at(x, y))
+  wait(500ms)
+  dancer = square(tab, ".dancer")
+  expect_strands_at_edges((x, y) => dancer.color_at(22.0 + 0.56 * x, 21.0 + 0.56 * y))
 }
 
 // Counts the spots that are more red than blue, in the square where two cords cross at the middle.
