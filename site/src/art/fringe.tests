@@ -1,5 +1,6 @@
 import random
 import ../rules/bench { Bench }
+import ../rules/geometry
 import ../rules/stroke { Fold, Stroke }
 import ../rules/helpers { at, dot, line, panel_of, upright }
 import ../rules/vector { xy }
@@ -77,4 +78,61 @@ test "no cell has two tufts" (seed: u32) {
 
 test "a tuft that starts just off the panel is trimmed too" {
   expect longest_overhang(panel_of([dot(:red, at(-3, 101)), dot(:blue, at(6, 101))])) <= 1.0
+}
+
+// For each cell, how far its middle is from the nearest strands, or 3 if it's farther than that.
+fn gaps_to_strands(panel: Panel) -> List<F64> {
+  var gaps = List.filled(cell_count, 3.0)
+  for tuft in fringe_of(panel).rows.flat_map(row => row) {
+    for step in 0..=14 {
+      spot = tuft.root + tuft.heading * (tuft.length * F64(step) / 14.0)
+      for nearby in [xy(0, 0), xy(1, 0), xy(-1, 0), xy(0, 1), xy(0, -1)] {
+        cell = cell_under(spot + nearby) else continue
+        gap = (position_of(middle_of(cell)) - spot).length() - tuft.width / 2.0
+        gaps[cell] = min(gaps[cell], max(gap, 0.0))
+      }
+    }
+  }
+
+  gaps
+}
+
+// Within a cell of a cord, the cord itself is what shows.
+fn is_off_cord(panel: Panel, cell: Cell) -> Bool {
+  to_cord = geometry.gap(middle_of(cell), panel.sources[cell].segment)
+  to_cord.top > 4 * to_cord.bottom
+}
+
+// Strands fan apart round the end of any guide, which can leave a cell's middle 0.66 from them.
+fn bald_cells(panel: Panel) -> List<(Int, Int)> {
+  var bald = List<(Int, Int)>()
+  for cell, gap in gaps_to_strands(panel) {
+    if gap > 0.7 and is_off_cord(panel, cell) { bald.push((cell % 100, cell / 100)) }
+  }
+
+  bald
+}
+
+test "strands reach every cell, right up to the edge" (seed: u32) {
+  expect bald_cells(any_panel(seed)) == []
+}
+
+// A spot near the tip of each tuft, in a strip that's 8 cells wide and 40 high.
+fn tufts_in_strip(guide: Guide, corner: Vector) -> List<Text> {
+  tufts = fringe_of(panel_of([guide])).rows.flat_map(row => row)
+  spots = tufts.map(tuft => tuft.root + tuft.heading * (tuft.length * 0.8) - corner)
+  inside = spots.filter(spot => 0.001 < spot.x < 8.001 and 0.001 < spot.y < 40.001)
+  inside.map(spot => "{spot.x.to_fixed(4)} {spot.y.to_fixed(4)}").sorted()
+}
+
+type Depth = Int where 1 <= it <= 42
+type Height = Int where 80 <= it <= 120
+
+test "rows from past the edge are just as they'd be in the middle of the panel" (
+  from: (Depth, Height),
+  to: (Depth, Height),
+) {
+  outside = line(:red, at(-from.0, from.1), at(-to.0, to.1))
+  inside = line(:red, at(100 - from.0, from.1), at(100 - to.0, to.1))
+  expect tufts_in_strip(outside, xy(0, 30)) == tufts_in_strip(inside, xy(50, 30))
 }
