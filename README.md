@@ -62,7 +62,8 @@ The brief leaves some things open, and they're settled like this:
   corners gives just that guide, where dragging through them can leave a few dozen cells wrong.
 - A repeat that lands just halfway between two points takes the one that's anticlockwise about the
   middle. So in half cells, three turns repeat a dot at (100, 1) at (186, 149) and (14, 150).
-- A stroke's repeats are all one guide. One that's turned past the edge still counts from there.
+- A stroke's repeats are all one guide. One that's turned past the edge still counts from there, and
+  its rows run right up to the edge, as full as anywhere else.
 - A stroke can be 500 cells long.
 - While its panel is open, a line that the keys began is lost only by Escape or Undo, which then takes
   back nothing else. It waits, still shown, wherever the focus goes, and through removing, clearing,
@@ -125,8 +126,9 @@ The brief leaves some things open, and they're settled like this:
 - That a line waits, through every button but Undo, and through mixed errands.
 - That one press removes one guide, for nine ways of pressing with a mouse, a finger and the keys.
 - Long runs of changes, Undo and Redo, against a plain list of versions.
-- Where the tufts go. On generated panels, no cell has two, and no tip reaches more than a cell past
-  a border.
+- Where the tufts go. On generated panels, no cell grows two, no tip reaches more than a cell past a
+  border, and strands come within 0.7 of the middle of every cell that's off a cord. A guide past the
+  left edge has the same tufts as it would in the middle.
 - The pictures. For a few panels, the middle of every cell is read back from the board, the dancer
   standing still and the saved picture. None may be bare or the wrong color, except that a cord hides
   the cells beside it, and strands may overhang 3% of the cells along borders, or 10% on the dancer.

@@ -71,9 +71,11 @@ test "no tuft reaches more than a cell past a border" (seed: u32) {
   expect longest_overhang(any_panel(seed)) <= 1.0
 }
 
-test "no cell has two tufts" (seed: u32) {
-  cells = fringe_of(any_panel(seed)).rows.flat_map(row => row.map(tuft => tuft.cell))
+test "no cell grows two tufts" (seed: u32) {
+  tufts = fringe_of(any_panel(seed)).rows.flat_map(row => row)
+  cells = tufts.filter(tuft => tuft.site < cell_count).map(tuft => tuft.cell)
   expect cells.size > 2000 and Set.of(cells).size == cells.size
+  expect Set.of(tufts.map(tuft => tuft.site)).size == tufts.size
 }
 
 test "a tuft that starts just off the panel is trimmed too" {
@@ -115,6 +117,10 @@ fn bald_cells(panel: Panel) -> List<(Int, Int)> {
 
 test "strands reach every cell, right up to the edge" (seed: u32) {
   expect bald_cells(any_panel(seed)) == []
+}
+
+test "a tuft from past the edge isn't left out for grazing a border as it comes in" {
+  expect bald_cells(any_panel(6309)) == []
 }
 
 // A spot near the tip of each tuft, in a strip that's 8 cells wide and 40 high.

@@ -53,7 +53,7 @@ fn paint_rows(pen: Pen, fringe: Fringe, pose: Pose) {
       across = (right * tuft.heading.y - down * tuft.heading.x) * tuft.width * 1.08
       along = right * reach.x + down * reach.y
       pen.set_transform(across.x, across.y, along.x, along.y, root.x, root.y)
-      stamps.stamp(pen, tuft.paper, light, noise(tuft.cell, 3))
+      stamps.stamp(pen, tuft.paper, light, noise(tuft.site, 3))
     }
   }
 
@@ -63,13 +63,13 @@ fn paint_rows(pen: Pen, fringe: Fringe, pose: Pose) {
 // Gives the way from the tuft's root to its tip, and how much light it catches. No two lie quite
 // alike, and one that's still sprouting is brighter.
 fn posed(tuft: Tuft, grown: F64, beat: F64?) -> (Vector, F64) {
-  heading = tuft.heading.turned(0.12 * (noise(tuft.cell, 1) - 0.5))
-  light = 0.35 + 0.25 * heading.dot(toward_light) + 0.3 * noise(tuft.cell, 2) + (1.0 - grown)
+  heading = tuft.heading.turned(0.12 * (noise(tuft.site, 1) - 0.5))
+  light = 0.35 + 0.25 * heading.dot(toward_light) + 0.3 * noise(tuft.site, 2) + (1.0 - grown)
   reach = heading * tuft.length * grown.sqrt()
   moment = beat else return (reach, light)
 
   // A gust crosses the panel at each step. It lifts the tufts that face it, and bends the rest.
-  gust = (pi * moment - 0.075 * tuft.root.x - 0.04 * tuft.root.y + 0.9 * noise(tuft.cell, 4)).sin()
+  gust = (pi * moment - 0.075 * tuft.root.x - 0.04 * tuft.root.y + 0.9 * noise(tuft.site, 4)).sin()
   (reach + xy(0.3, -0.08) * gust * reach.length(), light + 0.3 * gust * (0.6 - heading.x))
 }
 

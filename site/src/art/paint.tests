@@ -1,4 +1,5 @@
 const tuft = Tuft {
+  site: 1020,
   cell: 1020,
   paper: :red,
   root: xy(20, 10),

@@ -107,10 +107,11 @@ test "the dancer carries the player's own panel, in every cell" {
   )
 }
 
-// How many of 25 spots around a position show the flat blue that's under the strands.
+// How many of 25 spots around a position show the flat blue that's under the strands. They're far
+// enough apart to be different pixels, even on the dancer.
 fn flat_spots(x: F64, y: F64, color_at: fn(F64, F64) -> TestColor) -> Int {
   backing = color_of(:blue) * 0.8
-  steps = [-0.3, -0.15, 0.0, 0.15, 0.3]
+  steps = [-0.5, -0.25, 0.0, 0.25, 0.5]
   steps.flat_map(across => steps.map(down => color_at(x + across, y + down))).count(pixel => {
     (F64(pixel.g) - backing.green).abs() <= 1.0 and (F64(pixel.b) - backing.blue).abs() <= 1.0
   })
