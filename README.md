@@ -14,20 +14,6 @@ It's written in Stet, whose pages are experimental. It has been tried only in Ch
     slow/real-browser.py              # tries a killed browser, a busy tab and the drums
     stet release                      # writes the site to site/dist
 
-## Questions for the owner
-
-The brief settles none of these. The first three can cost a player some work.
-
-1. If two tabs both change one panel while one is still busy, the later save wins. A change keeps a
-   tab busy for up to a second and a half, with the longest scribbles. Should only one tab at a time
-   be able to edit a panel?
-2. Undo is forgotten at a reload or on leaving a panel, so Clear and then Next panel is final. Should
-   the history be saved?
-3. If the storage is full, the page says so, and what wasn't saved goes when the panel is left.
-   Should it ask first?
-4. Opening the parade in one tab records a best score for whatever another tab goes on to draw.
-   Should it judge only the panel that joined it?
-
 ## How to play
 
 - Pick a paper and drag on the panel. A tap makes a dot, and Shift makes a straight line.
@@ -45,6 +31,14 @@ The brief settles none of these. The first three can cost a player some work.
 There are 999 numbered designs on nine motifs, and a free panel with no design. The browser keeps
 each panel's guides and its best score in a parade, even if it's killed.
 
+## Limits
+
+- When two tabs change one panel while one is still busy, the later save may win. A change keeps a
+  tab busy for up to a second and a half, with the longest scribbles.
+- Undo ends at a reload or on leaving the panel, so Clear and then Next panel is final.
+- If the storage is full, there's only a notice, and what wasn't saved goes when the panel is left.
+- An open parade may record a best score for what another tab draws, since the player did earn it.
+
 ## The rules that it keeps
 
 1. Every cell takes the color of its nearest guide, and a tie goes to the earlier stroke.
@@ -58,13 +52,15 @@ The brief leaves some things open, and they're settled like this:
 - A panel with no guides is bare cardboard. It scores 0, and can't parade.
 - A stroke is tidied into straight runs between points that are half a cell apart at the finest, and
   its repeats are rounded to the same grid. That's the guide, and it's shown as a beaded cord.
-- Corners that are pinned with the keys aren't tidied, unless there are over 120. So pinning a hint's
-  corners gives just that guide, where dragging through them can leave a few dozen cells wrong.
+- Corners that are pinned with the keys aren't tidied, unless there are over 120 or a drag is added to
+  them. So pinning a hint's corners gives just that guide, where dragging through them can leave a few
+  dozen cells wrong.
 - A repeat that lands just halfway between two points takes the one that's anticlockwise about the
   middle. So in half cells, three turns repeat a dot at (100, 1) at (186, 149) and (14, 150).
 - A stroke's repeats are all one guide. One that's turned past the edge still counts from there, and
   its rows run right up to the edge, as full as anywhere else.
 - A stroke can be 500 cells long.
+- Where two cords cross, the earlier lies on top.
 - While its panel is open, a line that the keys began is lost only by Escape or Undo, which then takes
   back nothing else. It waits, still shown, wherever the focus goes, and through removing, clearing,
   the help and the parade, which doesn't judge it. Redo does nothing meanwhile. It isn't saved, so a
@@ -74,7 +70,6 @@ The brief leaves some things open, and they're settled like this:
   or without Shift, and a touch that's interrupted leaves it as it was.
 - If another tab has taken the last place, ending a line lays nothing, however it was drawn. The page
   says that the panel is full, and the line waits, with its last corner, to be ended when there's room.
-- Where two cords cross, the earlier lies on top.
 - One press, single or double, removes one guide at most. A click, a tap or a key counts as the rest
   of a double press if the browser says so, or if it comes within 0.6 seconds of the last, on the same
   picture or within 30 pixels. Undo and Redo take a step for every press.
@@ -85,9 +80,9 @@ The brief leaves some things open, and they're settled like this:
 - A panel starts from what earlier versions of the page saved. From its first change on, it's saved
   in a place that those versions don't read.
 - Saved work is checked as it's read. If it's damaged, or has more than eight strokes or a point off
-  the panel, the panel opens without it, with a notice that stays until it's dismissed. That goes for
-  what earlier versions saved too. The notice comes each time that the panel is opened, until a change
-  is saved, which also keeps a copy of the text.
+  the panel, the panel opens without it, with a notice. That goes for what earlier versions saved too.
+  The notice goes when it's dismissed or the panel is changed. It comes each time that the panel is
+  opened until a change has been saved, and the unreadable text is still kept after that.
 
 ### What's proved
 
