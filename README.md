@@ -44,6 +44,11 @@ each panel's guides and its best score in a parade, even if it's killed.
 1. Every cell takes the color of its nearest guide, and a tie goes to the earlier stroke.
 2. No cell is covered twice or left bare.
 3. The match is an exact count of the cells whose color is right.
+4. An adjustment changes only the picked guide, which keeps its place in ties. Moving never changes
+   its stroke's shape.
+5. An adjusted panel has just the colors and score of the same strokes laid afresh in that order, and
+   reopens the same.
+6. One Undo takes back one whole adjustment, and a dropped drag leaves no trace.
 
 The brief leaves some things open, and they're settled like this:
 
@@ -83,6 +88,34 @@ The brief leaves some things open, and they're settled like this:
   the panel, the panel opens without it, with a notice. That goes for what earlier versions saved too.
   The notice goes when it's dismissed or the panel is changed. It comes each time that the panel is
   opened until a change has been saved, and the unreadable text is still kept after that.
+
+### Adjusting a guide
+
+- Pressing a guide's picture picks it and focuses the panel, which then draws no new line. Done or
+  Escape puts it down. So does anything that adds or removes guides, the parade, leaving, reloading
+  and another tab's change. That last drops any unfinished adjustment, however late it's learned of.
+- The stroke as drawn has a handle at each corner, and one midway along each run of ten cells or more,
+  which makes a new corner unless it ends up where it was. A press takes the nearest handle within 14
+  pixels, or 22 for a finger, and the earlier in a tie. The handle moves as far as the pointer does.
+- A bend stays on the panel, and can't make a 121st corner or lengthen a stroke beyond 500 cells. The
+  handle stays where it last fitted, and the page says why. A stroke that rounding left a little over
+  500 cells can be bent in any way that makes it no longer.
+- Any other drag moves the whole guide, so that the copy nearest the press follows the pointer. The
+  press is taken to the nearest half cell, and the stroke as drawn wins a tie. That stroke moves by
+  half cells, and stops at the edge, across and down separately.
+- A press is a tap, and changes nothing, until it has gone 3 pixels, or 6 for a finger.
+- Each drag, arrow press, or change of paper or repeat is one step, and is saved. Whatever leaves the
+  guide as it was is no step, and keeps Redo. Undoing or redoing an adjustment keeps the pick.
+- During a drag, the colors, misses and score are what letting go would give, and nothing is saved or
+  judged. Escape, Undo or an interrupted touch drops just the drag. Redo, Paper, Repeat, Space and the
+  arrows do nothing meanwhile.
+- A held arrow is like a drag: it's one step, saved when it's let go, and Escape or Undo drops it.
+  Another key, a press or a loss of focus ends it as letting go would.
+- Only Space marks a handle. The mark goes back to the whole guide if its handle goes, or if Undo or
+  Redo changes the number of corners.
+- Paper, Repeat and Hint follow the picked guide. A waiting line keeps the paper and repeat that were
+  chosen for drawing. Escape drops a drag first, then the pick, then the line, one for each press.
+  Undo drops a drag first, and then the line.
 
 ### What's proved
 
