@@ -1,8 +1,9 @@
 import ./geometry { Cell, Coordinate, Point, Segment }
 import ./panel { Guide, Panel }
 import ./paper { Paper }
+import ./stroke { Fold, Stroke }
 import ./trace { Trace }
-import ./vector { position_of }
+import ./vector { position_of, xy }
 
 pub fn at(x: Coordinate, y: Coordinate) -> Point { Point { x, y } }
 
@@ -30,4 +31,14 @@ pub fn pinned(corners: [Point]) -> Trace {
   var trace = Trace(position_of(corners[0]))
   for corner in corners[1..] { trace.pin(position_of(corner)) }
   trace
+}
+
+// These corners are in cells.
+pub fn through(corners: [(F64, F64)], paper: Paper = :red, fold: Fold = :single) -> Stroke {
+  Stroke { paper, fold, points: corners.map(((x, y)) => xy(x, y).nearest_point()) }
+}
+
+// It touches every edge, and is just 500 cells long.
+pub fn spiral() -> Stroke {
+  through([(0, 0), (100, 0), (100, 100), (0, 100), (0, 10), (90, 10), (90, 30)])
 }
