@@ -19,7 +19,7 @@ pub table Fold | label: Str         | turns: Int | is_mirrored: Bool {
   eight        | "Eight turns"      | 8          | false
 }
 
-fn Fold.has(self, turn: Turn) -> Bool { turn.degrees * @turns % 360 == 0 }
+pub fn Fold.has(self, turn: Turn) -> Bool { turn.degrees * @turns % 360 == 0 }
 
 pub data Stroke { paper: Paper, fold: Fold, points: List<Point> }
   where 1 <= points.size <= most_points and points.all(is_on_panel)
@@ -57,7 +57,7 @@ fn Stroke.repeats(self, turn: Turn) -> List<Segment> {
   if @fold.is_mirrored { joined(path) + joined(path.map(mirrored)) } else { joined(path) }
 }
 
-fn joined(points: [Point]) -> List<Segment> {
+pub fn joined(points: [Point]) -> List<Segment> {
   if points is [only] { return [Segment { from: only, to: only }] }
   List.filled_by(points.size - 1, index => Segment { from: points[index], to: points[index + 1] })
 }
