@@ -1,5 +1,6 @@
 // The player's work on one panel, and the steps that led to it.
 import extra/undo { History }
+import ./geometry { Cell }
 import ./panel { Guide, Panel }
 import ./stroke { Stroke }
 
@@ -64,6 +65,22 @@ pub fn Bench.remove(edit self, index: Size) {
   @change_to(@strokes[..index] + @strokes[index + 1..])
 }
 
+// The stroke takes the old one's place in ties. If it's no different, there's no step.
+pub fn Bench.adjust(edit self, index: Size, stroke: Stroke) {
+  require index < @strokes.size
+  claim @strokes.size == old @strokes.size and @strokes[index] == stroke
+  claim every other, kept in old @strokes { other == index or @strokes[other] == kept }
+  claim if stroke == old @strokes[index] {
+    identical(self, old self)
+  } else {
+    is_changed_from(self, old @strokes)
+  }
+
+  if stroke != @strokes[index] {
+    @change_to(@strokes[..index] + [stroke] + @strokes[index + 1..])
+  }
+}
+
 pub fn Bench.clear(edit self) {
   claim @strokes.is_empty()
   claim if not (old @strokes).is_empty() { is_changed_from(self, old @strokes) }
@@ -95,6 +112,16 @@ fn Bench.change_to(edit self, take strokes: Strokes) {
 // Undo would bring these strokes back, and there's nothing to redo over the change.
 spec fn is_changed_from(bench: Bench, strokes: Strokes) -> Bool {
   bench.can_undo() and undone(bench).strokes == strokes and not bench.can_redo()
+}
+
+// What's shown during a drag has the colors of any bench with the strokes that letting go would
+// give, whether that was adjusted, laid afresh or reopened.
+pub proof fn adjusts_as_shown(bench: Bench, index: Size, stroke: Stroke, after: Bench, cell: Cell) {
+  require index < bench.strokes.size
+  require after.strokes == bench.strokes[..index] + [stroke] + bench.strokes[index + 1..]
+  claim if bench.panel.without(index).with_guide(index, stroke.guide()) returns shown {
+    shown.paper_at(cell) == after.panel.paper_at(cell)
+  }
 }
 
 // These two let a claim say what Undo or Redo would do next.

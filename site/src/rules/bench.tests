@@ -23,6 +23,13 @@ test "undoing a removal gives a guide back its place in a tie" {
   expect bench.panel.paper_at(cell(5, 5)) == Paper.red
 }
 
+test "an adjusted guide still beats later guides in a tie, and loses to earlier ones" {
+  var bench = Bench([spot(:red, 41), spot(:gold, 150), spot(:blue, 121)])
+  bench.adjust(1, spot(:gold, 81))
+  expect [30, 31, 50, 51].filter_map(column => bench.panel.paper_at(cell(column, 5)))
+    == [Paper.red, :gold, :gold, :blue]
+}
+
 test "clearing can be undone and redone, and a new stroke ends the redoing" {
   var bench = Bench([spot(:red, 50), spot(:blue, 90)])
   expect not bench.can_undo()
@@ -49,7 +56,7 @@ test "the first change can still be undone after a thousand more" {
   expect papers(bench) == [Paper.red] and not bench.can_undo()
 }
 
-type Step = add(Paper, u8) | remove(u8) | clear | undo | redo
+type Step = add(Paper, u8) | remove(u8) | adjust(u8, Paper, u8) | leave(u8) | clear | undo | redo
 type Steps = List<Step> where it.size <= 30
 
 test "a bench agrees with a plain list of its versions" (steps: Steps) {
@@ -66,6 +73,12 @@ test "a bench agrees with a plain list of its versions" (steps: Steps) {
         bench.remove(index)
         strokes.remove(index)
       }
+      :adjust(number, paper, x) => if not strokes.is_empty() {
+        index = Int(number) % strokes.size
+        bench.adjust(index, spot(paper, x))
+        strokes[index] = spot(paper, x)
+      }
+      :leave(index) => if index < strokes.size { bench.adjust(index, strokes[index]) }
       :clear => {
         bench.clear()
         strokes.clear()

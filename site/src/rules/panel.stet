@@ -88,13 +88,127 @@ fn contest(guides: [Guide], point: Point, holder: Source?) -> Source {
   held
 }
 
-// Makes the panel have just these guides. The work on those that it has already is kept, unless one
-// of them has to go.
+// Only the cells that the guide held are contested again.
+pub fn Panel.without(self, index: Size) -> Panel {
+  require index < @guides.size
+  claim result.guides == @guides[..index] + @guides[index + 1..]
+
+  guides = @guides[..index] + @guides[index + 1..]
+  if guides.is_empty() { return Panel() }
+  sources = List.filled_by(cell_count, cell => {
+    source_without(@guides, index, guides, middle_of(cell), @sources[cell])
+  })
+
+  Panel { guides, sources }
+}
+
+fn source_without(
+  before: [Guide],
+  index: Size,
+  after: [Guide],
+  point: Point,
+  held: Source,
+) -> Source {
+  proved require index < before.size and after == before[..index] + before[index + 1..]
+  proved require after.size > 0 and is_nearest(before, point, held)
+  claim is_nearest(after, point, result)
+
+  if held.guide < index { return held }
+  if held.guide > index { return Source { ..held, guide: held.guide - 1 } }
+  var holder = contest(after[..1], point, none)
+  for last in 1..after.size {
+    invariant is_nearest(after[..last], point, holder)
+
+    holder = contest(after[..last + 1], point, holder)
+  }
+
+  holder
+}
+
+// The new guide takes this place in ties. It's the only one that's measured, so this is quick
+// enough to do at every move of a drag.
+pub fn Panel.with_guide(self, index: Size, guide: Guide) -> Panel {
+  require index <= @guides.size
+  claim result.guides == @guides[..index] + [guide] + @guides[index..]
+
+  guides = @guides[..index] + [guide] + @guides[index..]
+  sources = List.filled_by(cell_count, cell => {
+    source_with(@guides, index, guides, middle_of(cell), @sources.get(cell))
+  })
+
+  Panel { guides, sources }
+}
+
+fn source_with(
+  before: [Guide],
+  index: Size,
+  after: [Guide],
+  point: Point,
+  holder: Source?,
+) -> Source {
+  proved require index < after.size and before == after[..index] + after[index + 1..]
+  proved require if holder is some(held) {
+    is_nearest(before, point, held)
+  } else {
+    before.is_empty()
+  }
+
+  claim is_nearest(after, point, result)
+
+  rival = Source { guide: index, segment: closest(after[index], point) }
+  held = holder else return rival
+  (rival_gap, held_gap) = (gap(point, rival.segment), gap(point, held.segment))
+  if rival_gap.is_less(held_gap) {
+    // It beats the nearest of the other guides, so it beats them all.
+    prove every guide in before {
+      every segment in guide.segments { rival_gap.is_less(gap(point, segment)) }
+    }
+
+    return rival
+  }
+
+  // The new guide is no nearer, so it can only win a tie, and only against a later guide.
+  prove every segment in after[index].segments { not gap(point, segment).is_less(held_gap) }
+
+  if held.guide < index { return held }
+  if held_gap.is_less(rival_gap) {
+    prove every segment in after[index].segments { held_gap.is_less(gap(point, segment)) }
+
+    return Source { ..held, guide: held.guide + 1 }
+  }
+
+  prove every guide in before {
+    every segment in guide.segments { not gap(point, segment).is_less(rival_gap) }
+  }
+
+  prove every guide in before[..index] {
+    every segment in guide.segments { rival_gap.is_less(gap(point, segment)) }
+  }
+
+  rival
+}
+
+// Makes the panel have just these guides. The work on those that it has already is kept, if guides
+// are only added or just one is changed.
 pub fn Panel.set_guides(edit self, guides: [Guide]) {
   claim @guides == guides
 
+  if only_change(@guides, guides) is some(index) {
+    self = @without(index).with_guide(index, guides[index])
+  }
+
   if @guides.size > guides.size or @guides != guides[..@guides.size] { self = Panel() }
   for index in @guides.size..guides.size { @lay(guides[index]) }
+}
+
+fn only_change(before: [Guide], after: [Guide]) -> Size? {
+  if before.size != after.size { return none }
+  var changed = List<Size>()
+  for index, guide in after {
+    if guide != before[index] { changed.push(index) }
+  }
+
+  if changed is [index] { index } else { none }
 }
 
 fn closest(guide: Guide, point: Point) -> Segment {
