@@ -37,6 +37,12 @@ view OpenPanel(project: Project) {
     router.replace("?panel={project.slug()}")
   }
 
+  task put_down {
+    run while @wants_parade
+
+    @work.put_down()
+  }
+
   // A toast that has a button goes when its task stops, so it's never left over another panel.
   task warn {
     run while @work.has_unreadable_save

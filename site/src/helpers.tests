@@ -1,8 +1,12 @@
 // What the page tests have in common. Positions are in cells.
+import json
 import test_tabs { BrowserTab, TestFile, becomes_true, css, open_tab, wait }
 import ./art/color { Color, color_of }
 import ./designs/design { Number, numbered }
+import ./rules/helpers as points { through }
 import ./rules/paper { Paper }
+import ./rules/stroke { Stroke }
+import ./views/saved { Saved }
 
 pub fn board() -> Text { css(".drawing") }
 
@@ -37,12 +41,68 @@ pub fn open_four_dots() -> BrowserTab {
   tab
 }
 
+pub fn store_strokes(tab: BrowserTab, strokes: [Stroke], is_heard: Bool = true) {
+  tab.store(:unsent, "panel-1", json.encode(Saved { strokes }), is_heard: is_heard)
+}
+
+pub fn saved_strokes(tab: BrowserTab) -> List<Stroke> {
+  text = tab.stored(:unsent, "panel-1") else panic("the panel has been saved")
+  (json.try_decode<Saved>(text) else panic("the save can be read")).strokes
+}
+
+// On No. 1 these score 7,290.
+pub fn first_try() -> List<Stroke> {
+  [
+    through([(50, 50)], paper: :red, fold: :five),
+    through([(53, 39), (54, 12)], paper: :gold, fold: :five),
+    through([(58, 1.5), (95, 29.5)], paper: :aqua, fold: :five),
+    through([(77, 15), (85, 15)], paper: :blue, fold: :five),
+  ]
+}
+
+// There's no motion, and nothing to undo.
+pub fn open_laid(strokes: [Stroke]) -> BrowserTab {
+  tab = open_workshop()
+  tab.set_reduced_motion(true)
+  store_strokes(tab, strokes)
+  tab
+}
+
 // The guides' small pictures are counted from 1.
 pub fn picture(number: Int) -> Text { css(".slots > :nth-child({number})") }
 
+// Each tap is so many pixels right of the target's middle, and lands on whatever is there by then.
+pub fn tap_about(tab: BrowserTab, target: Str, strays: [F64], pause: Duration) {
+  tab.hover(target)
+  box = tab.bounding_box(target)
+  for stray in strays {
+    main = tab.bounding_box(css("main"))
+    (x, y) = (box.x + box.width / 2.0 + stray, box.y + box.height / 2.0)
+    tab.finger_down(css("main"), x - main.x, y - main.y)
+    tab.finger_up()
+    wait(pause)
+  }
+}
+
+pub fn remove(tab: BrowserTab, number: Int) {
+  tab.click(picture(number))
+  tab.click("Remove")
+}
+
+pub fn picked(tab: BrowserTab) -> Text? {
+  pressed = css(".slots [aria-pressed=true]")
+  expect tab.is_visible("Done") == (tab.count(pressed) == 1)
+  if tab.count(pressed) == 0 { none } else { tab.name_of(pressed).replace("Pick guide ", "") }
+}
+
+// The paper and the repeat that show as chosen.
+pub fn choices(tab: BrowserTab) -> List<Text> {
+  [".papers", ".folds"].map(group => tab.name_of(css("{group} [aria-pressed=true]")))
+}
+
 pub fn papers_laid(tab: BrowserTab) -> List<Text> {
   List.filled_by(tab.count(css(".slots button")), index => {
-    tab.name_of(picture(index + 1)).replace("Remove guide {index + 1}, ", "")
+    tab.name_of(picture(index + 1)).replace("Pick guide {index + 1}, ", "")
   })
 }
 

@@ -84,6 +84,10 @@ legend {
   cursor: not-allowed;
 }
 
+.adjusting .drawing {
+  cursor: move;
+}
+
 .drawing path {
   fill: none;
   stroke-linecap: round;
@@ -98,6 +102,17 @@ legend {
 .hint .cord-shadow { stroke-width: 1.7; opacity: 0.75; }
 .hint .cord-edge { stroke-width: 1.2; stroke-dasharray: 0 1.8; }
 .hint .cord { stroke-width: 0.7; stroke-dasharray: 0 1.8; }
+
+.repeats .cord-shadow { stroke-width: 1.3; opacity: 0.6; }
+.repeats .cord-edge { stroke: none; }
+.repeats .cord { stroke-width: 0.7; }
+
+.handle {
+  fill: white;
+  stroke: #1c1226;
+  stroke-width: 0.45;
+  cursor: grab;
+}
 
 /* The score */
 
@@ -186,7 +201,8 @@ legend {
   box-shadow: inset 0 0 0 1px #fff3;
 }
 
-.swatch[aria-pressed="true"] {
+.swatch[aria-pressed="true"],
+.slots [aria-pressed="true"] {
   box-shadow: 0 0 0 2px var(--night), 0 0 0 4px var(--cream);
 }
 
@@ -209,7 +225,7 @@ legend {
   background: var(--accent);
 }
 
-.tile[aria-pressed="true"],
+fieldset .tile[aria-pressed="true"],
 .tile.pale {
   background: var(--cream);
   color: var(--night);
@@ -233,6 +249,18 @@ legend {
   font-size: 0.9rem;
   font-weight: 600;
   text-align: center;
+}
+
+.prompt {
+  display: grid;
+  gap: 0.5rem;
+  outline: none;
+}
+
+.picked-buttons {
+  display: grid;
+  grid-template-columns: 1fr 1fr;
+  gap: 0.375rem;
 }
 
 .advice {
@@ -275,22 +303,6 @@ legend {
 
 .vacant {
   border: 1px dashed var(--line);
-}
-
-.cross {
-  position: absolute;
-  top: -4px;
-  right: -4px;
-  display: grid;
-  padding: 1px;
-  border-radius: 50%;
-  background: var(--line);
-  color: var(--cream);
-}
-
-.cross svg {
-  width: 12px;
-  height: 12px;
 }
 
 .drawing:focus-visible {
@@ -379,7 +391,7 @@ legend {
   }
 
   .papers,
-  .advice {
+  .prompt {
     order: -1;
   }
 

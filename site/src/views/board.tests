@@ -1,5 +1,5 @@
 import test_tabs { BrowserTab, css, wait }
-import ../helpers { drag, draw, open_workshop, paper_shown }
+import ../helpers { drag, draw, open_workshop, paper_shown, remove }
 import ../rules/paper { Paper }
 
 with test_tabs
@@ -46,7 +46,7 @@ test "the misses are dotted in the color that they should be, and right cells ar
   expect paper_shown(tab, ".marks", 30.5, 25.5) == Paper.aqua
   expect paper_shown(tab, ".marks", 50.5, 30.5) is none
   draw(tab, :red, [(50, 50)])
-  tab.click("Remove guide 1, Gold")
+  remove(tab, 1)
   expect paper_shown(tab, ".marks", 50.5, 50.5) is none
   expect paper_shown(tab, ".marks", 50.5, 30.5) == Paper.gold
 }

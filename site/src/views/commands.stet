@@ -3,13 +3,14 @@ import widgets/shortcuts { Command }
 import ../rules/paper { Paper }
 import ./session { Aid, session }
 
-pub type Shortcut = undo | redo | cancel | paper(Paper) | toggle(Aid)
+pub type Shortcut = undo | redo | cancel | remove | paper(Paper) | toggle(Aid)
 
 pub fn commands_for(work: session) -> List<Command<Shortcut>> {
   var commands = [
     Command { id: Shortcut.undo, label: "Undo", keys: "mod+z" },
     Command { id: Shortcut.redo, label: "Redo", keys: "mod+shift+z" },
-    Command { id: Shortcut.cancel, label: "Drop the line", keys: "escape" },
+    Command { id: Shortcut.cancel, label: "Drop or put down", keys: "escape" },
+    Command { id: Shortcut.remove, label: "Remove", keys: "delete" },
   ].list()
 
   if work.design is not none {
@@ -29,7 +30,12 @@ pub fn run(work: session, shortcut: Shortcut) {
   match shortcut {
     :undo => work.change(:undo)
     :redo => work.change(:redo)
-    :cancel => work.cancel_line()
+    :cancel => {
+      // So the keys can go straight on with a waiting line.
+      if work.picked is not none { Window.focus("panel") }
+      work.cancel()
+    }
+    :remove => work.remove_picked()
     :paper(paper) => work.choose_paper(paper)
     :toggle(aid) => work.toggle(aid)
   }

@@ -2,7 +2,9 @@
 import browser
 import ../rules/trace { Trace }
 import ../rules/vector { Vector, center, panel_size, xy }
+import ./cord { Cord }
 import ./paths { stroke_path, svg_path }
+import ./picked { PickedGuide }
 import ./session { session }
 
 pub view DrawingLayer(work: session) {
@@ -13,6 +15,16 @@ pub view DrawingLayer(work: session) {
 
   // This is the line that was waiting when the pointer came down, if one was.
   var waiting: Trace? = none
+
+  live is_adjusting = work.picked is not none
+
+  // A line that a pointer was drawing waits like any other, and the keys go on from its end.
+  task stand_by {
+    run while @is_adjusting
+
+    @drawer = none
+    @tip = none
+  }
 
   fn press(event: PointerEvent) {
     if event.button != 0 or (@drawer else event.id) != event.id { return }
@@ -68,25 +80,28 @@ pub view DrawingLayer(work: session) {
   }
 
   <svg
+    id="panel"
     class="drawing"
     class.full={work.bench.is_full()}
     viewBox="0 0 {panel_size} {panel_size}"
     role="application"
     tabindex="0"
     aria-label="Your panel"
-    on.pointerdown={press(event)}
-    on.pointermove={move(event)}
+    on.pointerdown={if not @is_adjusting { press(event) }}
+    on.pointermove={if not @is_adjusting { move(event) }}
     on.pointerup={lift(event)}
     on.pointercancel={if @drawer == event.id { interrupt() }}
     on.pointerleave={@tip = none}
-    on.keydown={press_key(event)}
+    on.keydown={if not @is_adjusting { press_key(event) }}
     on.focus={arrive()}
     on.blur={leave()}
   >
-    if work.aids.has(:hint) and work.design?.stroke_in(work.paper) is some(stroke) {
+    if work.aids.has(:hint) and work.design?.stroke_in(work.shown_paper) is some(stroke) {
       <g class="hint"><Cord path={stroke_path(stroke)} color={stroke.paper.color}/></g>
     }
-    if work.singled_out is some(index) and work.bench.strokes.get(index) is some(stroke) {
+    if work.singled_out is some(index)
+        and work.picked != index
+        and work.bench.strokes.get(index) is some(stroke) {
       <Cord path={stroke_path(stroke)} color={stroke.paper.color}/>
     }
     if work.trace is some(trace) {
@@ -95,6 +110,7 @@ pub view DrawingLayer(work: session) {
     } else if @tip is some(tip) and not work.bench.is_full() {
       <Cord path={svg_path([tip], work.fold)} color={work.paper.color}/>
     }
+    if work.picked_stroke is some(stroke) { <PickedGuide stroke={stroke}/> }
   </svg>
 }
 
@@ -107,9 +123,3 @@ table arrow(key: Str) -> Vector? {
 }
 
 fn position_of(event: PointerEvent) -> Vector { xy(event.x, event.y) * (panel_size / event.width) }
-
-view Cord(path: Str, color: Literal) {
-  <path class="cord-shadow" d={path}/>
-  <path class="cord-edge" d={path}/>
-  <path class="cord" d={path} stroke={color}/>
-}

@@ -4,7 +4,7 @@ import test_tabs { BrowserTab, TestColor, css, wait }
 import ../art/color { color_of }
 import ../art/helpers as pictures { Picture, expect_fringe, is_on_border, looks_like, read_png }
 import ../designs/design { numbered }
-import ../helpers { cells_shown, download_picture, draw, open_workshop, scoring }
+import ../helpers { cells_shown, download_picture, draw, open_workshop, remove, scoring }
 import ../rules/bench { Bench }
 import ../rules/helpers as points { at }
 import ../rules/panel { Guide }
@@ -80,7 +80,7 @@ test "every cell of the board shows its paper, once the rows have grown over a r
   strokes = sampler([:white, :green, :black, :orange, :blue])
   tab = open_with([Stroke { paper: :pink, fold: :six, points: [at(100, 30)] }] + strokes)
   wait(3s)
-  tab.click("Remove guide 1, Pink")
+  remove(tab, 1)
   wait(3s)
   board = square(tab, ".fringe")
   expect_fringe(Bench(strokes).panel, (x, y) => board.color_at(x, y))

@@ -1,6 +1,6 @@
 import test_tabs { BrowserTab, TabStorageArea, css, role, wait }
 import ../helpers {
-  board, cells_for, cells_shown, drag, draw, open_workshop, paper_shown, papers_laid,
+  board, cells_for, cells_shown, drag, draw, open_workshop, paper_shown, papers_laid, remove,
 }
 import ../rules/paper { Paper }
 
@@ -25,7 +25,7 @@ test "two tabs on one panel add to each other's work" {
   (first, second) = (open_workshop(), open_workshop())
   draw(first, :red, [(50, 50)])
   draw(second, :gold, [(50, 30)])
-  expect first.is_visible("Remove guide 2, Gold") and first.is_disabled("Undo")
+  expect first.is_visible("Pick guide 2, Gold") and first.is_disabled("Undo")
   draw(first, :aqua, [(30, 25)])
   expect second.texts(css(".guides h2")) == ["Guides 3 of 8"]
   expect cells_shown(first) == cells_shown(second)
@@ -134,7 +134,7 @@ test "a best score outlasts guides that can't be read, and their text is kept" {
   expect tab.texts(css(".best")) == best
   tab.click("Carry on with No. 1")
   draw(tab, :gold, [(50, 50)])
-  expect tab.is_visible("Remove guide 1, Gold") and tab.stored(:unsent, "panel-1.unread") == damaged
+  expect tab.is_visible("Pick guide 1, Gold") and tab.stored(:unsent, "panel-1.unread") == damaged
 }
 
 test "drawing goes on when the storage is full" {
@@ -151,8 +151,8 @@ test "guides that couldn't be saved aren't swapped for older ones that were" {
   tab.set_storage_full(true)
   draw(tab, :gold, [(50, 30)])
   draw(tab, :aqua, [(30, 25)])
-  tab.click("Remove guide 2, Gold")
-  expect tab.is_visible("Remove guide 1, Red") and tab.is_visible("Remove guide 2, Aqua")
+  remove(tab, 2)
+  expect tab.is_visible("Pick guide 1, Red") and tab.is_visible("Pick guide 2, Aqua")
 }
 
 test "two tabs that are drawing at the same time both keep their line" {
@@ -163,7 +163,7 @@ test "two tabs that are drawing at the same time both keep their line" {
   second.pointer_up()
   first.pointer_up()
   for tab in [first, second] {
-    expect tab.is_visible("Remove guide 1, Gold") and tab.is_visible("Remove guide 2, Red")
+    expect tab.is_visible("Pick guide 1, Gold") and tab.is_visible("Pick guide 2, Red")
   }
 }
 
@@ -206,7 +206,7 @@ test "earlier work keeps its guides and its best score, and stays cleared once i
   tab.click("Start fringing")
   draw(tab, :gold, [(50, 50)])
   tab.reload()
-  expect tab.is_visible("Remove guide 1, Red") and tab.is_visible("Remove guide 2, Gold")
+  expect tab.is_visible("Pick guide 1, Red") and tab.is_visible("Pick guide 2, Gold")
   tab.click("Join the parade")
   expect tab.is_visible("Your best is 90.00%")
   tab.click("Keep working")
@@ -225,9 +225,9 @@ test "a tab that missed another's guide adds its own to it" {
   tab = open_workshop()
   miss_a_red_dot(tab)
   draw(tab, :gold, [(50, 50)])
-  expect tab.is_visible("Remove guide 1, Red") and tab.is_visible("Remove guide 2, Gold")
+  expect tab.is_visible("Pick guide 1, Red") and tab.is_visible("Pick guide 2, Gold")
   tab.reload()
-  expect tab.is_visible("Remove guide 1, Red") and tab.is_visible("Remove guide 2, Gold")
+  expect tab.is_visible("Pick guide 1, Red") and tab.is_visible("Pick guide 2, Gold")
 }
 
 test "a tab can't take away a guide that it hasn't shown" {
@@ -235,10 +235,12 @@ test "a tab can't take away a guide that it hasn't shown" {
   tab = open_workshop()
   draw(tab, :gold, [(50, 50)])
   miss_a_red_dot(tab)
-  tab.click(each("Remove guide 1, Gold", "Clear the panel", "Undo"))
-  expect tab.is_visible("Remove guide 1, Red")
+  step = each("Remove", "Clear the panel", "Undo")
+  if step == "Remove" { tab.click("Pick guide 1, Gold") }
+  tab.click(step)
+  expect tab.is_visible("Pick guide 1, Red")
   tab.reload()
-  expect tab.is_visible("Remove guide 1, Red")
+  expect tab.is_visible("Pick guide 1, Red")
 }
 
 test "all that a player makes is kept where it outlasts a killed browser" {
@@ -262,7 +264,7 @@ test "a guide from a tab that still runs an earlier version isn't lost at the fi
   tab.store(:local, "panel-1", saved, is_heard: each(true, false))
   draw(tab, :gold, [(50, 50)])
   tab.reload()
-  expect tab.is_visible("Remove guide 1, Red") and tab.is_visible("Remove guide 2, Gold")
+  expect tab.is_visible("Pick guide 1, Red") and tab.is_visible("Pick guide 2, Gold")
 }
 
 // A tab that's busy reads an old copy of the storage, so any write may put back guides that are

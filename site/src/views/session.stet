@@ -6,10 +6,9 @@ import ../rules/score { score }
 import ../rules/stroke { Fold, Stroke }
 import ../rules/trace { Trace }
 import ../rules/vector { Vector }
-import ./press { Press }
 import ./saved { saved_work }
 
-pub type Step = add(Stroke) | remove(Size) | clear | undo | redo
+pub type Step = add(Stroke) | adjust(Size, Stroke) | remove(Size) | clear | undo | redo
 
 // The helps that can be drawn over the panel.
 pub table Aid | label: Str | tip: Str {
@@ -24,6 +23,8 @@ pub helper session(project: Project) {
   pub live papers: List<Paper> = @design?.papers() else Paper.all
   live saved = saved_work(project, on.outside_change: follow_other_tab())
   pub var bench = Bench(@saved.strokes)
+
+  // These two are chosen for drawing, and are kept while a guide is picked.
   pub var paper = @papers[0]
   pub var fold = @design?.motif.fold else Fold.six
   pub var aids: List<Aid> = [:outline]
@@ -31,11 +32,14 @@ pub helper session(project: Project) {
   // This is the line that's being drawn, if there is one. It waits through any other work.
   pub var trace: Trace? = none
 
-  // This is the guide whose button has the pointer or the focus. It's picked out on the board.
+  // This is the guide whose button has the pointer or the focus. It stands out on the board.
   pub var singled_out: Size? = none
 
-  // This is the latest press on a guide's picture, unless there's been another step since.
-  var last_press: Press? = none
+  // This is the guide that's being adjusted.
+  pub var picked: Size? = none
+  pub live picked_stroke = @picked.map(index => @bench.strokes[index])
+  pub live shown_paper = @picked_stroke?.paper else @paper
+  pub live shown_fold = @picked_stroke?.fold else @fold
 
   pub live right = if @design is some(design) { score(@bench.panel, design.target) } else { 0 }
   pub live best = @saved.best
@@ -45,8 +49,22 @@ pub helper session(project: Project) {
   pub live can_undo = @trace is not none or @bench.can_undo()
   pub live can_redo = @trace is none and @bench.can_redo()
 
-  pub fn choose_paper(chosen: Paper) { @paper = chosen }
-  pub fn choose_fold(chosen: Fold) { @fold = chosen }
+  pub fn choose_paper(chosen: Paper) {
+    if @picked_stroke is some(stroke) {
+      adjust(Stroke { ..stroke, paper: chosen })
+    } else {
+      @paper = chosen
+    }
+  }
+
+  pub fn choose_fold(chosen: Fold) {
+    if @picked_stroke is some(stroke) {
+      adjust(Stroke { ..stroke, fold: chosen })
+    } else {
+      @fold = chosen
+    }
+  }
+
   pub fn single_out(index: Size?) { @singled_out = index }
 
   pub fn toggle(aid: Aid) {
@@ -72,29 +90,35 @@ pub helper session(project: Project) {
     if @trace is some(line) { change(:add(line.stroke(@paper, @fold))) }
   }
 
-  pub fn cancel_line() { @trace = none }
-
   // This takes back a drag, unless the player has dropped the whole line since it began.
   pub fn restore_line(earlier: Trace?) {
     if @trace is not none { @trace = earlier }
   }
 
-  // The next guide takes the removed one's place, where the rest of a double press would hit it.
-  pub fn remove_by(press: Press) {
-    if not press.repeats(@last_press) { change(:remove(press.index)) }
-    @last_press = press
+  pub fn pick(index: Size) { @picked = index }
+  pub fn put_down() { @picked = none }
+
+  pub fn remove_picked() {
+    if @picked is some(index) { change(:remove(index)) }
+  }
+
+  fn adjust(stroke: Stroke) {
+    if @picked is some(index) { change(:adjust(index, stroke)) }
+  }
+
+  pub fn cancel() {
+    if @picked is not none { put_down() } else { @trace = none }
   }
 
   pub fn change(step: Step) {
     // With no step to take, nothing is saved either, since that would replace an unreadable save.
     if (step is :undo and not @can_undo) or (step is :redo and not @can_redo) { return }
     if step is :undo and @trace is not none {
-      cancel_line()
+      @trace = none
       return
     }
 
     @singled_out = none
-    @last_press = none
 
     // A tab that was frozen may have missed another's work. A new line can be added to that, but
     // any other step was meant for the guides that were showing.
@@ -109,12 +133,15 @@ pub helper session(project: Project) {
         @bench.add(stroke)
         @trace = none
       }
+      :adjust(index, stroke) if stroke == shown[index] => return
+      :adjust(index, stroke) => @bench.adjust(index, stroke)
       :remove(index) => @bench.remove(index)
       :clear => @bench.clear()
       :undo => @bench.undo()
       :redo => @bench.redo()
     }
 
+    if @bench.strokes.size != shown.size { put_down() }
     @saved.keep_strokes(@bench.strokes)
   }
 
@@ -122,6 +149,8 @@ pub helper session(project: Project) {
 
   // The history starts again, or Undo would wipe out the other tab's work.
   fn follow_other_tab() {
-    if @saved.strokes != @bench.strokes { @bench = Bench(@saved.strokes) }
+    if @saved.strokes == @bench.strokes { return }
+    put_down()
+    @bench = Bench(@saved.strokes)
   }
 }

@@ -4,7 +4,6 @@ import ../rules/bench { most_guides }
 import ../rules/stroke { Fold, Stroke }
 import ../rules/vector { xy }
 import ./paths { stroke_path, svg_path }
-import ./press { Press }
 import ./session { Aid, session }
 
 // Each way of repeating is pictured by what it does to this flick.
@@ -12,13 +11,13 @@ const flick = [xy(60, 32), xy(61, 20), xy(67, 13), xy(76, 12)]
 
 pub view PaperPicker(work: session) {
   <fieldset class="papers">
-    <legend>"Paper " <span>{work.paper.label}</span></legend>
+    <legend>"Paper " <span>{work.shown_paper.label}</span></legend>
     for paper in work.papers {
       <button
         class="plain swatch"
         style.background-color={paper.color}
         aria-label={paper.label}
-        aria-pressed={paper == work.paper}
+        aria-pressed={paper == work.shown_paper}
         on.click={work.choose_paper(paper)}
       ></button>
     }
@@ -27,12 +26,12 @@ pub view PaperPicker(work: session) {
 
 pub view FoldPicker(work: session) {
   <fieldset class="folds">
-    <legend>"Repeat " <span>{work.fold.label}</span></legend>
+    <legend>"Repeat " <span>{work.shown_fold.label}</span></legend>
     for fold in Fold.all {
       <button
         class="plain tile"
         aria-label={fold.label}
-        aria-pressed={fold == work.fold}
+        aria-pressed={fold == work.shown_fold}
         data-tip={fold.label}
         on.click={work.choose_fold(fold)}
       >
@@ -84,21 +83,26 @@ pub view GuideList(work: session) {
 }
 
 view GuideButton(work: session, index: Size, stroke: Stroke) {
+  fn pick() {
+    work.pick(index)
+    Window.focus("panel")
+  }
+
   <button
-    class="plain tile"
+    class="plain tile single-press"
     class.pale={stroke.paper == :black}
-    aria-label="Remove guide {index + 1}, {stroke.paper.label}"
-    data-tip="Remove this guide"
+    aria-label="Pick guide {index + 1}, {stroke.paper.label}"
+    aria-pressed={work.picked == index}
+    data-tip="Adjust or remove this guide"
     on.pointerenter={work.single_out(index)}
     on.pointerleave={work.single_out(none)}
     on.focus={work.single_out(index)}
     on.blur={work.single_out(none)}
-    on.click={work.remove_by(Press(index, event))}
+    on.click={pick()}
   >
     <svg viewBox="-8 -8 116 116" aria-hidden="true">
       <path d={stroke_path(stroke)} style.color={stroke.paper.color}/>
     </svg>
-    <span class="cross"><Icon name={icons.x}/></span>
   </button>
 }
 

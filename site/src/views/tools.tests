@@ -1,7 +1,7 @@
 import test_tabs { BrowserTab, css, open_tab, wait }
 import ../helpers {
   board, cells_for, cells_shown, drag, draw, open_four_dots, open_workshop, paper_shown,
-  papers_laid, picture, scoring,
+  papers_laid, picture, remove, scoring, tap_about,
 }
 import ../rules/paper { Paper }
 
@@ -49,16 +49,16 @@ test "holding Shift pulls the line straight" {
 test "a guide can be picked out, removed and brought back" {
   tab = open_workshop()
   draw_two_uprights(tab)
-  tab.hover("Remove guide 1, Aqua")
+  tab.hover("Pick guide 1, Aqua")
   expect tab.attribute(css(".cord"), "d") == "M50.5,1.0 50.5,99.0h0"
-  tab.click("Remove guide 1, Aqua")
+  remove(tab, 1)
   expect cells_shown(tab) == cells_for(1, (_, _) => :gold)
   wait(3s)
   expect paper_shown(tab, ".fringe", 80, 50) == Paper.gold
   tab.click("Undo")
   expect cells_shown(tab) == two_uprights()
   tab.click("Redo")
-  expect tab.is_visible("Remove guide 1, Gold") and tab.is_disabled("Redo")
+  expect tab.is_visible("Pick guide 1, Gold") and tab.is_disabled("Redo")
 }
 
 test "clearing leaves bare cardboard, and can be undone" {
@@ -79,28 +79,27 @@ test "a full panel takes no more guides until one is removed" {
   draw(tab, :aqua, [(20, 20)])
   expect tab.texts(css(".guides h2")) == ["Guides 8 of 8"]
   expect cells_shown(tab) == cells_for(1, (_, _) => :gold)
-  tab.click("Remove guide 8, Gold")
+  remove(tab, 8)
   draw(tab, :aqua, [(20, 20)])
-  expect tab.is_visible("Remove guide 8, Aqua")
+  expect tab.is_visible("Pick guide 8, Aqua")
 }
 
 test "removing a guide from the middle keeps the others in order" {
   tab = open_workshop()
   draw_two_uprights(tab)
   draw(tab, :blue, [(90, 90)])
-  tab.click("Remove guide 2, Gold")
-  expect tab.is_visible("Remove guide 1, Aqua") and tab.is_visible("Remove guide 2, Blue")
+  remove(tab, 2)
+  expect tab.is_visible("Pick guide 1, Aqua") and tab.is_visible("Pick guide 2, Blue")
 }
 
-test "a double click or a double tap removes just the guide that was pressed, as one step" {
+test "a double click or a double tap on Remove removes just the picked guide, as one step" {
   set_time_limit(120s)
   tab = open_four_dots()
+  tab.click(picture(2))
   if each(true, false) {
-    tab.double_click(picture(2))
+    tab.double_click("Remove")
   } else {
-    tab.tap(picture(2))
-    wait(200ms)
-    tab.tap(picture(2))
+    tap_about(tab, "Remove", [0, 0], 200ms)
   }
 
   expect papers_laid(tab) == ["Red", "Aqua", "Blue"] and cells_shown(tab) == scoring(4124)
@@ -111,9 +110,9 @@ test "a double click or a double tap removes just the guide that was pressed, as
 test "presses a second apart remove two guides, and Undo and Redo take every press" {
   set_time_limit(120s)
   tab = open_four_dots()
-  tab.click(picture(2))
+  remove(tab, 2)
   wait(1s)
-  tab.click(picture(2))
+  remove(tab, 2)
   expect papers_laid(tab) == ["Red", "Blue"] and cells_shown(tab) == scoring(2111)
   tab.double_click("Undo")
   expect cells_shown(tab) == scoring(4536)

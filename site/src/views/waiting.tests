@@ -2,7 +2,8 @@
 import random
 import test_tabs { BrowserTab, css, role }
 import ../helpers {
-  board, cells_shown, drag, draw, open_four_dots, open_workshop, papers_laid, picture, scoring,
+  board, cells_shown, drag, draw, first_try, open_four_dots, open_laid, open_workshop, papers_laid,
+  picked, picture, remove, scoring,
 }
 
 with test_tabs
@@ -58,7 +59,10 @@ test "a line waits through a removal and the parade, which doesn't judge it" {
   set_time_limit(120s)
   tab = open_four_dots()
   begin_line(tab)
-  for step in ["Gold", "Mirror", "Remove guide 2, Gold", "Join the parade"] { tab.click(step) }
+  for step in ["Gold", "Mirror", "Pick guide 2, Gold", "Remove", "Join the parade"] {
+    tab.click(step)
+  }
+
   expect cells_shown(tab) == scoring(4124)
   tab.click("Keep working")
   expect shows_line(tab)
@@ -66,6 +70,37 @@ test "a line waits through a removal and the parade, which doesn't judge it" {
   end_to_the_right(tab)
   expect papers_laid(tab) == ["Red", "Aqua", "Blue", "Gold"]
   expect path_of_guide(tab, 4) == mirrored_hook and cells_shown(tab) == scoring(3989)
+}
+
+test "a line waits in its own paper while a guide is picked and changed" {
+  set_time_limit(120s)
+  tab = open_laid(first_try())
+  begin_line(tab)
+  tab.double_click(picture(2))
+  expect picked(tab) == "2, Gold" and papers_laid(tab).size == 4 and tab.is_focused(board())
+  tab.press("enter")
+  tab.click(board())
+  tab.click("Blue")
+  expect cells_shown(tab) == scoring(4939)
+  expect tab.attribute(css(".drawing > .cord"), "stroke") == "#e8202e"
+  tab.press("escape")
+  expect picked(tab) is none and shows_line(tab)
+  tab.press("enter")
+  expect papers_laid(tab) == ["Red", "Blue", "Aqua", "Blue", "Red"]
+  expect cells_shown(tab) == scoring(4947)
+}
+
+test "an Escape that's held puts the guide down, and leaves the line" {
+  set_time_limit(120s)
+  tab = open_laid(first_try())
+  begin_line(tab)
+  tab.click(picture(2))
+  tab.key_down("escape")
+  for _ in 0..3 { tab.key_repeat("escape") }
+  tab.key_up("escape")
+  expect picked(tab) is none and shows_line(tab)
+  tab.press("escape")
+  expect not shows_line(tab)
 }
 
 test "Undo drops a waiting line, and takes back nothing else" {
@@ -98,7 +133,7 @@ test "a line waits for room if another tab has taken the last place" {
   tab.press("enter")
   expect eight.size == 8 and papers_laid(tab) == eight
   expect shows_line(tab) and tab.is_visible(full_notice)
-  tab.click(picture(1))
+  remove(tab, 1)
   expect shows_line(tab) and not tab.is_visible(full_notice)
   tab_back(tab)
   tab.press("enter")
@@ -119,10 +154,13 @@ test "no button but Undo loses a line, whether it's clicked or pressed with the 
   }
 
   // The later guides go first, so that the others keep their names. Two are left for the parade.
-  spared = ["Undo", "Clear the panel", "Remove guide 1, Red", "Remove guide 2, Gold"]
+  spared = ["Undo", "Clear the panel", "Pick guide 1, Red", "Pick guide 2, Gold"]
   expect names.size == 22
   for name in names.reversed().filter(name => not spared.has(name)) + ["Clear the panel"] {
-    if uses_keys { tab.press_in(name, "enter") } else { tab.click(name) }
+    for control in [name] + (if name.starts_with("Pick") { ["Remove"].list() } else { [] }) {
+      if uses_keys { tab.press_in(control, "enter") } else { tab.click(control) }
+    }
+
     if tab.count(role(:dialog)) == 1 { tab.press("escape") }
     if tab.is_visible("Keep working") { tab.click("Keep working") }
     expect (name, shows_line(tab)) == (name, true)
@@ -159,7 +197,7 @@ fn run_errand(tab: BrowserTab, errand: Errand) {
   match errand {
     :tab_away => tab.press("tab")
     :redo => tab.press("ctrl+shift+z")
-    :remove => if not is_bare { tab.click(picture(1)) }
+    :remove => if not is_bare { remove(tab, 1) }
     :clear => if not is_bare { tab.click("Clear the panel") }
     :parade_and_back => if not is_bare {
       tab.click("Join the parade")
@@ -181,7 +219,7 @@ fn run_errand(tab: BrowserTab, errand: Errand) {
       tab_back(tab)
       tab.press("enter")
       expect papers_laid(tab).size == 8 and tab.is_visible(full_notice)
-      tab.click(picture(8))
+      remove(tab, 8)
     }
   }
 }

@@ -1,4 +1,5 @@
 // The screen where a panel is made.
+import browser
 import icons { Icon }
 import router
 import widgets/shortcuts
@@ -7,6 +8,8 @@ import ./help { Help }
 import ../designs/design { Design, last_number }
 import ../rules/advice { advice, free_advice }
 import ./board { Board }
+import ./picked { PickedButtons }
+import ./press { DoublePressGuard }
 import ./scoreboard { Scoreboard }
 import ./session { session }
 import ./tools { AidPicker, FoldPicker, GuideList, PaperPicker, Tool }
@@ -15,21 +18,27 @@ pub view Workshop(work: session) {
   var shows_help = false
   var listener = shortcuts.Listener()
   live commands = commands_for(work)
-  live next_step =
-    work.design.map(design => advice(work.bench, design.target)) else free_advice(work.bench)
 
-  // A tooltip that's showing would keep Escape from the shortcuts.
+  // A tooltip that's showing would keep Escape from the shortcuts. One that's held counts once, or
+  // it would go on to drop a waiting line.
   task hear_escape {
-    run while work.trace is not none and not @shows_help
-
-    await Window.wait_for_key("Escape")
-    run(work, :cancel)
+    window.on_keydown(
+      event => if event.key == "Escape" and not event.repeat and not @shows_help {
+        run(work, :cancel)
+      },
+      capture: true,
+    )
+    await until false
   }
 
-  <main
-    class="workshop"
-    on.keydown={if @listener.press(event, @commands) is some(shortcut) { run(work, shortcut) }}
-  >
+  fn press_key(event: KeyEvent) {
+    if @listener.press(event, @commands) is some(shortcut) and shortcut != :cancel {
+      run(work, shortcut)
+    }
+  }
+
+  <main class="workshop" class.adjusting={work.picked is not none} on.keydown={press_key(event)}>
+    <DoublePressGuard would_draw={work.picked is none}/>
     <Heading design={work.design} on.help={@shows_help = true}/>
     if work.design is some(design) { <Scoreboard design={design} right={work.right}/> }
     <Board work={work}/>
@@ -38,15 +47,7 @@ pub view Workshop(work: session) {
       <FoldPicker work={work}/>
       <GuideList work={work}/>
       if work.design is not none { <AidPicker work={work}/> }
-      <p class="advice" role="status">
-        if work.trace is not none and work.bench.is_full() {
-          "The panel is full. Remove a guide to make room for your line."
-        } else if work.trace?.is_out_of_cord() == true {
-          "That's the end of the cord, so let go to lay it."
-        } else {
-          {@next_step}
-        }
-      </p>
+      <Prompt work={work}/>
       <button
         class="primary join"
         disabled={work.bench.strokes.is_empty()}
@@ -59,6 +60,25 @@ pub view Workshop(work: session) {
       <Help commands={@commands} on.close={@shows_help = false}/>
     }
   </main>
+}
+
+// The focus stays here when Remove or Done goes, so that a second Enter presses nothing.
+view Prompt(work: session) {
+  live next_step =
+    work.design.map(design => advice(work.bench, design.target)) else free_advice(work.bench)
+
+  <div class="prompt" tabindex="-1">
+    if work.picked is not none { <PickedButtons work={work}/> }
+    <p class="advice" role="status">
+      if work.trace is not none and work.bench.is_full() {
+        "The panel is full. Remove a guide to make room for your line."
+      } else if work.trace?.is_out_of_cord() == true {
+        "That's the end of the cord, so let go to lay it."
+      } else {
+        {@next_step}
+      }
+    </p>
+  </div>
 }
 
 view Heading(design: Design?, on.help) {

@@ -1,0 +1,34 @@
+// How the picked guide is shown on the board, and the buttons that go with it.
+import icons { Icon }
+import ../rules/adjust { handles_of }
+import ../rules/stroke { Stroke }
+import ./cord { Cord }
+import ./paths { stroke_path }
+import ./session { session }
+
+pub view PickedGuide(stroke: Stroke) {
+  <g class="repeats"><Cord path={stroke_path(stroke)} color={stroke.paper.color}/></g>
+  <g class="picked">
+    <Cord path={stroke_path(Stroke { ..stroke, fold: :single })} color={stroke.paper.color}/>
+    for index, handle in handles_of(stroke) key index {
+      position = handle.position_on(stroke)
+      <circle
+        class="handle"
+        cx={position.x}
+        cy={position.y}
+        r={if handle is :corner(_) { 1.4 } else { 0.95 }}
+      />
+    }
+  </g>
+}
+
+pub view PickedButtons(work: session) {
+  <div class="picked-buttons">
+    <button class="single-press" on.click={work.remove_picked()}>
+      <Icon name={icons.x}/>"Remove"
+    </button>
+    <button class="single-press" on.click={work.put_down()}>
+      <Icon name={icons.check}/>"Done"
+    </button>
+  </div>
+}
