@@ -24,10 +24,14 @@ pub fn drag(tab: BrowserTab, path: [(F64, F64)]) {
   for (x, y) in path[1..] { tab.point_at(board(), x, y) }
 }
 
-pub fn draw(tab: BrowserTab, paper: Paper, path: [(F64, F64)]) {
-  tab.click(paper.label)
+pub fn drag_and_let_go(tab: BrowserTab, path: [(F64, F64)]) {
   drag(tab, path)
   tab.pointer_up()
+}
+
+pub fn draw(tab: BrowserTab, paper: Paper, path: [(F64, F64)]) {
+  tab.click(paper.label)
+  drag_and_let_go(tab, path)
 }
 
 // On No. 1 these score 4,536. There's no motion, so that a test can wait at little cost.
@@ -93,6 +97,12 @@ pub fn picked(tab: BrowserTab) -> Text? {
   pressed = css(".slots [aria-pressed=true]")
   expect tab.is_visible("Done") == (tab.count(pressed) == 1)
   if tab.count(pressed) == 0 { none } else { tab.name_of(pressed).replace("Pick guide ", "") }
+}
+
+// The corners of the picked stroke, as the board shows them.
+pub fn corners_shown(tab: BrowserTab) -> Text {
+  path = tab.attribute(css(".picked .cord"), "d") else panic("a path has a shape")
+  path[1..].replace("h0", "").replace(".0", "")
 }
 
 // The paper and the repeat that show as chosen.

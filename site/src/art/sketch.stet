@@ -15,6 +15,10 @@ pub fn paint_design(pen: Pen, target: Target) {
   stroke_with(pen, "#1c1226", 1.1)
 }
 
+pub fn paint_flat(pen: Pen, panel: Panel) {
+  paint_cells(pen, cell => panel.paper_at(cell).map(color_of))
+}
+
 // The line is light with dark edges, so that it shows on any paper.
 pub fn paint_chalk_outline(pen: Pen, target: Target) {
   add_outline(pen, target)

@@ -1,4 +1,5 @@
 // What to tell the player next, which teaches the game a sentence at a time.
+import ./adjust { Refusal }
 import ./bench { Bench }
 import ./geometry { cell_count }
 import ./panel { Panel }
@@ -26,6 +27,11 @@ pub fn advice(bench: Bench, target: Target) -> Text {
   }
 
   "{paper.label} is missing from {count.with_noun("cell", "cells")}. Colors meet halfway between their guides."
+}
+
+pub table reason_for(refusal: Refusal) -> Str {
+  :too_many_corners => "A guide can have only 120 corners, so there's no room for another."
+  :too_long => "A guide can be only 500 cells long, so this one can't stretch that far."
 }
 
 // The paper that's wanted in the most wrong cells, and how many those are.

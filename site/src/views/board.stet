@@ -4,8 +4,7 @@ import browser
 import ../art/fringe { Fringe, fringe_of }
 import ../art/growth { growth_between }
 import ../art/paint { Pose, paint_fringe }
-import ../art/sketch { paint_chalk_outline, paint_misses }
-import ../rules/panel { Panel }
+import ../art/sketch { paint_chalk_outline, paint_flat, paint_misses }
 import ../rules/score { Target }
 import ../rules/vector { panel_size }
 import ./canvas { Canvas, Surface, prefers_stillness }
@@ -18,22 +17,28 @@ pub view Board(work: session) {
     if work.design is some(design) {
       <DesignPicture design={design} class="underdrawing" aria-hidden="true"/>
     }
-    <FringeLayer panel={work.bench.panel}/>
+    <FringeLayer work={work}/>
     if work.design is some(design) { <MarksLayer work={work} target={design.target}/> }
     <DrawingLayer work={work}/>
   </div>
 }
 
-view FringeLayer(panel: Panel) {
+view FringeLayer(work: session) {
   var surface: Surface? = none
-  var latest = fringe_of(panel)
+  var latest = fringe_of(work.shown_panel)
 
   task paint {
-    restart on @surface?.width, panel.guides
+    restart on @surface?.width, work.shown_panel.guides, work.is_sweeping
 
     canvas = @surface else return
-    before = replace(edit @latest, fringe_of(panel))
-    if not prefers_stillness() { await grow(canvas, before, @latest) }
+    if work.is_sweeping {
+      paint_flat(canvas.wiped(), work.shown_panel)
+      return
+    }
+
+    // An adjustment shows at once. Growing would first bring back the borders from before it.
+    before = replace(edit @latest, fringe_of(work.shown_panel))
+    if work.picked is none and not prefers_stillness() { await grow(canvas, before, @latest) }
     paint_fringe(canvas.wiped(), @latest)
   }
 
@@ -57,14 +62,17 @@ fn grow(surface: Surface, before: Fringe, after: Fringe) {
 view MarksLayer(work: session, target: Target) {
   var surface: Surface? = none
 
+  // Only the misses have to follow a drag.
+  live judged = if work.aids.has(:misses) { work.shown_panel.guides } else { [] }
+
   task paint {
-    restart on @surface?.width, work.bench.strokes, work.aids
+    restart on @surface?.width, work.bench.strokes.is_empty(), @judged, work.aids
 
     pen = (@surface else return).wiped()
 
     // While the panel is bare, the design itself shows through.
     if work.bench.strokes.is_empty() { return }
-    if work.aids.has(:misses) { paint_misses(pen, work.bench.panel, target) }
+    if work.aids.has(:misses) { paint_misses(pen, work.shown_panel, target) }
     if work.aids.has(:outline) { paint_chalk_outline(pen, target) }
   }
 

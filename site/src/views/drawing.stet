@@ -2,6 +2,7 @@
 import browser
 import ../rules/trace { Trace }
 import ../rules/vector { Vector, center, panel_size, xy }
+import ./adjusting { adjuster, position_of }
 import ./cord { Cord }
 import ./paths { stroke_path, svg_path }
 import ./picked { PickedGuide }
@@ -17,6 +18,7 @@ pub view DrawingLayer(work: session) {
   var waiting: Trace? = none
 
   live is_adjusting = work.picked is not none
+  live hand = adjuster(work)
 
   // A line that a pointer was drawing waits like any other, and the keys go on from its end.
   task stand_by {
@@ -87,10 +89,10 @@ pub view DrawingLayer(work: session) {
     role="application"
     tabindex="0"
     aria-label="Your panel"
-    on.pointerdown={if not @is_adjusting { press(event) }}
-    on.pointermove={if not @is_adjusting { move(event) }}
-    on.pointerup={lift(event)}
-    on.pointercancel={if @drawer == event.id { interrupt() }}
+    on.pointerdown={if @is_adjusting { @hand.press(event) } else { press(event) }}
+    on.pointermove={if @is_adjusting { @hand.move(event) } else { move(event) }}
+    on.pointerup={lift(event); @hand.lift(event)}
+    on.pointercancel={if @drawer == event.id { interrupt() } else { @hand.interrupt(event) }}
     on.pointerleave={@tip = none}
     on.keydown={if not @is_adjusting { press_key(event) }}
     on.focus={arrive()}
@@ -110,7 +112,7 @@ pub view DrawingLayer(work: session) {
     } else if @tip is some(tip) and not work.bench.is_full() {
       <Cord path={svg_path([tip], work.fold)} color={work.paper.color}/>
     }
-    if work.picked_stroke is some(stroke) { <PickedGuide stroke={stroke}/> }
+    if work.picked_stroke is some(stroke) { <PickedGuide stroke={work.drag?.stroke else stroke}/> }
   </svg>
 }
 
@@ -121,5 +123,3 @@ table arrow(key: Str) -> Vector? {
   "ArrowDown"  => xy(0, 1)
   else         => none
 }
-
-fn position_of(event: PointerEvent) -> Vector { xy(event.x, event.y) * (panel_size / event.width) }

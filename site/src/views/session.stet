@@ -1,6 +1,8 @@
 // The state of the work on one panel, which the workshop's views share.
 import ../designs/project { Project }
+import ../rules/adjust { Refusal }
 import ../rules/bench { Bench }
+import ../rules/drag { Drag, Grip }
 import ../rules/paper { Paper }
 import ../rules/score { score }
 import ../rules/stroke { Fold, Stroke }
@@ -41,13 +43,34 @@ pub helper session(project: Project) {
   pub live shown_paper = @picked_stroke?.paper else @paper
   pub live shown_fold = @picked_stroke?.fold else @fold
 
+  // This is the adjustment that's under way. The bench and the save know nothing of it.
+  pub var drag: Drag? = none
+
+  // This is true while a drag's moves come too fast for the fringe to be painted at each.
+  pub var is_sweeping = false
+
+  // This is why the latest bend was held back. It outlasts the drag, so that it can be read.
+  pub var refusal: Refusal? = none
+
+  // The other guides are measured once for a whole drag.
+  live others = @picked.map(index => @bench.panel.without(index))
+  live dragged = if @drag is some(drag) and drag.stroke != drag.start { drag.stroke } else { none }
+
+  // This is the panel that letting go would give.
+  pub live shown_panel =
+    if @dragged is some(stroke) and @picked is some(index) and @others is some(others) {
+      others.with_guide(index, stroke.guide())
+    } else {
+      @bench.panel
+    }
+
   pub live right = if @design is some(design) { score(@bench.panel, design.target) } else { 0 }
   pub live best = @saved.best
   pub live has_unreadable_save = @saved.is_unreadable
 
-  // While there's a line, that's the thing to undo, and there's nothing to redo.
-  pub live can_undo = @trace is not none or @bench.can_undo()
-  pub live can_redo = @trace is none and @bench.can_redo()
+  // While there's a drag or a line, that's the thing to undo, and there's nothing to redo.
+  pub live can_undo = @drag is not none or @trace is not none or @bench.can_undo()
+  pub live can_redo = @drag is none and @trace is none and @bench.can_redo()
 
   pub fn choose_paper(chosen: Paper) {
     if @picked_stroke is some(stroke) {
@@ -95,30 +118,64 @@ pub helper session(project: Project) {
     if @trace is not none { @trace = earlier }
   }
 
-  pub fn pick(index: Size) { @picked = index }
-  pub fn put_down() { @picked = none }
+  pub fn pick(index: Size) {
+    if @picked != index { put_down() }
+    @picked = index
+  }
+
+  pub fn put_down() {
+    drop_drag()
+    @picked = none
+  }
 
   pub fn remove_picked() {
     if @picked is some(index) { change(:remove(index)) }
   }
 
   fn adjust(stroke: Stroke) {
-    if @picked is some(index) { change(:adjust(index, stroke)) }
+    if @drag is none and @picked is some(index) { change(:adjust(index, stroke)) }
+  }
+
+  pub fn begin_drag(grip: Grip) {
+    drop_drag()
+    @drag = @picked_stroke.map(stroke => Drag(stroke, grip))
+  }
+
+  pub fn pull(offset: Vector, is_sweeping: Bool) {
+    if edit @drag is some(drag) {
+      drag.pull(offset)
+      @refusal = drag.refusal
+      @is_sweeping = is_sweeping
+    }
+  }
+
+  pub fn let_go() {
+    ended = @drag.take() else return
+    @is_sweeping = false
+    adjust(ended.stroke)
+    if @picked is not none { @refusal = ended.refusal }
+  }
+
+  pub fn drop_drag() {
+    @drag = none
+    @is_sweeping = false
+    @refusal = none
   }
 
   pub fn cancel() {
-    if @picked is not none { put_down() } else { @trace = none }
+    if @drag is not none { drop_drag() } else if @picked is not none { put_down() } else { @trace = none }
   }
 
   pub fn change(step: Step) {
     // With no step to take, nothing is saved either, since that would replace an unreadable save.
     if (step is :undo and not @can_undo) or (step is :redo and not @can_redo) { return }
-    if step is :undo and @trace is not none {
-      @trace = none
+    if step is :undo and (@drag is not none or @trace is not none) {
+      if @drag is not none { drop_drag() } else { @trace = none }
       return
     }
 
     @singled_out = none
+    @refusal = none
 
     // A tab that was frozen may have missed another's work. A new line can be added to that, but
     // any other step was meant for the guides that were showing.

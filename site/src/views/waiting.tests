@@ -90,6 +90,26 @@ test "a line waits in its own paper while a guide is picked and changed" {
   expect cells_shown(tab) == scoring(4947)
 }
 
+test "Escape drops a drag, the pick and then the line, and Undo a drag, the line and then a step" {
+  set_time_limit(120s)
+  (tab, key) = (open_laid(first_try()), each("escape", "ctrl+z"))
+  begin_line(tab)
+  for step in [picture(2), "Blue"] { tab.click(step) }
+  drag(tab, [(48, 32), (45, 30)])
+  tab.press(key)
+  expect picked(tab) == "2, Blue" and shows_line(tab) and cells_shown(tab) == scoring(4939)
+  tab.press(key)
+
+  // The pointer is still down, and mustn't add to the line or end it.
+  tab.point_at(board(), 20, 20)
+  tab.pointer_up()
+  expect (picked(tab) is none, shows_line(tab)) == (key == "escape", key == "escape")
+  expect cells_shown(tab) == scoring(4939)
+  tab.press(key)
+  expect not shows_line(tab)
+  expect cells_shown(tab) == scoring(if key == "escape" { 4939 } else { 7290 })
+}
+
 test "an Escape that's held puts the guide down, and leaves the line" {
   set_time_limit(120s)
   tab = open_laid(first_try())

@@ -6,7 +6,8 @@ import widgets/shortcuts
 import ./commands { commands_for, run }
 import ./help { Help }
 import ../designs/design { Design, last_number }
-import ../rules/advice { advice, free_advice }
+import ../rules/advice { advice, free_advice, reason_for }
+import ../rules/score { score }
 import ./board { Board }
 import ./picked { PickedButtons }
 import ./press { DoublePressGuard }
@@ -40,7 +41,7 @@ pub view Workshop(work: session) {
   <main class="workshop" class.adjusting={work.picked is not none} on.keydown={press_key(event)}>
     <DoublePressGuard would_draw={work.picked is none}/>
     <Heading design={work.design} on.help={@shows_help = true}/>
-    if work.design is some(design) { <Scoreboard design={design} right={work.right}/> }
+    if work.design is some(design) { <Scoreboard design={design} right={score(work.shown_panel, design.target)}/> }
     <Board work={work}/>
     <div class="tools">
       <PaperPicker work={work}/>
@@ -70,7 +71,9 @@ view Prompt(work: session) {
   <div class="prompt" tabindex="-1">
     if work.picked is not none { <PickedButtons work={work}/> }
     <p class="advice" role="status">
-      if work.trace is not none and work.bench.is_full() {
+      if work.refusal is some(refusal) {
+        {reason_for(refusal)}
+      } else if work.trace is not none and work.bench.is_full() {
         "The panel is full. Remove a guide to make room for your line."
       } else if work.trace?.is_out_of_cord() == true {
         "That's the end of the cord, so let go to lay it."
