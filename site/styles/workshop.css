@@ -114,6 +114,9 @@ legend {
   cursor: grab;
 }
 
+.mark-shadow { fill: none; stroke: #1c1226; stroke-width: 1.1; }
+.mark { fill: none; stroke: white; stroke-width: 0.55; }
+
 /* The score */
 
 .scoreboard {

@@ -69,6 +69,18 @@ pub fn Drag.pull(edit self, offset: Vector) {
   }
 }
 
+// What a handle of the starting stroke has become, since a new corner renumbers those after it.
+pub fn Drag.renumbered(self, handle: Handle) -> Handle {
+  :handle(:midway(split)) = @grip else return handle
+  if @stroke == @start { return handle }
+  match handle {
+    :midway(index) if index == split => :corner(index + 1)
+    :midway(index) if index > split => :midway(index + 1)
+    :corner(index) if index > split => :corner(index + 1)
+    else => handle
+  }
+}
+
 fn pulled(stroke: Stroke, grip: Grip, offset: Vector) -> Stroke fails Refusal {
   match grip {
     :whole(turn, is_mirrored) => {

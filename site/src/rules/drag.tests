@@ -78,3 +78,10 @@ test "a handle stays where it last fitted, until it fits again" {
   drag.pull(xy(0, -1))
   expect corners(drag)[6] == xy(90, 29) and drag.refusal is none
 }
+
+test "a new corner takes its handle's place, and the other handles stay where they are" {
+  stroke = through([(0, 0), (20, 0), (40, 0), (60, 0)])
+  drag = dragged(stroke, xy(30, 0), [xy(31, 9)])
+  expect handles_of(stroke).map(handle => drag.renumbered(handle).position_on(drag.stroke).x)
+    == [0.0, 10.0, 20.0, 31.0, 40.0, 50.0, 60.0]
+}

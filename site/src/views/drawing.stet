@@ -1,9 +1,10 @@
 // The top layer of the board, which hears the pointer and the keys, and shows the line being drawn.
 import browser
 import ../rules/trace { Trace }
-import ../rules/vector { Vector, center, panel_size, xy }
-import ./adjusting { adjuster, position_of }
+import ../rules/vector { Vector, center, panel_size }
+import ./adjusting { adjuster }
 import ./cord { Cord }
+import ./input { arrow_move, position_of }
 import ./paths { stroke_path, svg_path }
 import ./picked { PickedGuide }
 import ./session { session }
@@ -50,8 +51,8 @@ pub view DrawingLayer(work: session) {
   fn press_key(event: KeyEvent) {
     if @drawer is not none or event.ctrl or event.meta or event.alt { return }
     spot = @tip else work.trace?.end() else center
-    if arrow(event.key) is some(way) {
-      @tip = (spot + way * (if event.shift { 0.5 } else { 2.0 })).kept_on_panel()
+    if arrow_move(event) is some(way) {
+      @tip = (spot + way).kept_on_panel()
     } else if event.key is " " | "Enter" and not event.repeat {
       @tip = spot
       work.pin_corner(spot)
@@ -91,12 +92,19 @@ pub view DrawingLayer(work: session) {
     aria-label="Your panel"
     on.pointerdown={if @is_adjusting { @hand.press(event) } else { press(event) }}
     on.pointermove={if @is_adjusting { @hand.move(event) } else { move(event) }}
-    on.pointerup={lift(event); @hand.lift(event)}
+    on.pointerup={
+      lift(event)
+      @hand.lift(event)
+    }
     on.pointercancel={if @drawer == event.id { interrupt() } else { @hand.interrupt(event) }}
     on.pointerleave={@tip = none}
-    on.keydown={if not @is_adjusting { press_key(event) }}
+    on.keydown={if @is_adjusting { @hand.press_key(event) } else { press_key(event) }}
+    on.keyup={@hand.lift_key(event)}
     on.focus={arrive()}
-    on.blur={leave()}
+    on.blur={
+      leave()
+      @hand.end_hold()
+    }
   >
     if work.aids.has(:hint) and work.design?.stroke_in(work.shown_paper) is some(stroke) {
       <g class="hint"><Cord path={stroke_path(stroke)} color={stroke.paper.color}/></g>
@@ -112,14 +120,8 @@ pub view DrawingLayer(work: session) {
     } else if @tip is some(tip) and not work.bench.is_full() {
       <Cord path={svg_path([tip], work.fold)} color={work.paper.color}/>
     }
-    if work.picked_stroke is some(stroke) { <PickedGuide stroke={work.drag?.stroke else stroke}/> }
+    if work.picked_stroke is some(stroke) {
+      <PickedGuide stroke={work.drag?.stroke else stroke} mark={work.shown_mark}/>
+    }
   </svg>
-}
-
-table arrow(key: Str) -> Vector? {
-  "ArrowLeft"  => xy(-1, 0)
-  "ArrowRight" => xy(1, 0)
-  "ArrowUp"    => xy(0, -1)
-  "ArrowDown"  => xy(0, 1)
-  else         => none
 }

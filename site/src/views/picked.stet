@@ -1,12 +1,12 @@
 // How the picked guide is shown on the board, and the buttons that go with it.
 import icons { Icon }
-import ../rules/adjust { handles_of }
+import ../rules/adjust { Handle, handles_of }
 import ../rules/stroke { Stroke }
 import ./cord { Cord }
 import ./paths { stroke_path }
 import ./session { session }
 
-pub view PickedGuide(stroke: Stroke) {
+pub view PickedGuide(stroke: Stroke, mark: Handle?) {
   <g class="repeats"><Cord path={stroke_path(stroke)} color={stroke.paper.color}/></g>
   <g class="picked">
     <Cord path={stroke_path(Stroke { ..stroke, fold: :single })} color={stroke.paper.color}/>
@@ -18,6 +18,11 @@ pub view PickedGuide(stroke: Stroke) {
         cy={position.y}
         r={if handle is :corner(_) { 1.4 } else { 0.95 }}
       />
+    }
+    if mark is some(handle) and handle.is_on(stroke) {
+      position = handle.position_on(stroke)
+      <circle class="mark-shadow" cx={position.x} cy={position.y} r="2.6"/>
+      <circle class="mark" cx={position.x} cy={position.y} r="2.6"/>
     }
   </g>
 }

@@ -1,6 +1,6 @@
 // The state of the work on one panel, which the workshop's views share.
 import ../designs/project { Project }
-import ../rules/adjust { Refusal }
+import ../rules/adjust { Handle, Refusal, handles_of }
 import ../rules/bench { Bench }
 import ../rules/drag { Drag, Grip }
 import ../rules/paper { Paper }
@@ -51,6 +51,10 @@ pub helper session(project: Project) {
 
   // This is why the latest bend was held back. It outlasts the drag, so that it can be read.
   pub var refusal: Refusal? = none
+
+  // The arrows move this handle, or else the whole guide.
+  pub var mark: Handle? = none
+  pub live shown_mark = @mark.map(handle => @drag?.renumbered(handle) else handle)
 
   // The other guides are measured once for a whole drag.
   live others = @picked.map(index => @bench.panel.without(index))
@@ -126,6 +130,14 @@ pub helper session(project: Project) {
   pub fn put_down() {
     drop_drag()
     @picked = none
+    @mark = none
+  }
+
+  pub fn mark_next() {
+    handles = handles_of(@picked_stroke else return)
+    place = handles.find_where(handle => @mark == handle)
+    @mark = handles.get(place.map(it => it + 1) else 0)
+    @refusal = none
   }
 
   pub fn remove_picked() {
@@ -150,6 +162,7 @@ pub helper session(project: Project) {
   }
 
   pub fn let_go() {
+    @mark = @shown_mark
     ended = @drag.take() else return
     @is_sweeping = false
     adjust(ended.stroke)
@@ -199,6 +212,12 @@ pub helper session(project: Project) {
     }
 
     if @bench.strokes.size != shown.size { put_down() }
+    if @picked is some(index) and @mark is some(mark) {
+      stroke = @bench.strokes[index]
+      is_renumbered = step is :undo | :redo and stroke.points.size != shown[index].points.size
+      if is_renumbered or not mark.is_on(stroke) { @mark = none }
+    }
+
     @saved.keep_strokes(@bench.strokes)
   }
 
