@@ -21,8 +21,13 @@ It's written in Stet, whose pages are experimental. It has been tried only in Ch
 - **Repeat** mirrors or turns your stroke, and starts out as the design's own symmetry.
 - **Outline** traces the design, **Misses** dots the wrong cells, and **Hint** shows the designer's
   guide for the paper that you're holding. They cost nothing.
-- Point at a guide's small picture, or tab to it, to see it on the panel, and press it to remove it.
-  Any change can be undone until you leave the panel, or another tab changes it.
+- Point at a guide's small picture, or tab to it, to see it on the panel, and press it to **pick** it.
+  Then drag a handle to bend it, or anywhere else to move it, and watch the score. A small handle
+  makes a new corner. Paper and Repeat change it, Remove or Delete takes it away, and Done or Escape
+  puts it down.
+- The arrows move a picked guide two cells, or half a cell with Shift. Space steps through its
+  handles, for the arrows to move, and then back to the whole guide.
+- Any change can be undone until you leave the panel, or another tab changes it.
 - **Join the parade** to be judged. Ribbons go to 70%, 80%, 90% and 95%.
 - Without a pointer, tab to the panel and use the arrows. Space pins a corner, and Enter ends a guide.
   Escape or Undo drops an unfinished line. Otherwise it waits while you do other things, and a click

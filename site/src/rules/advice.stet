@@ -1,15 +1,20 @@
 // What to tell the player next, which teaches the game a sentence at a time.
-import ./adjust { Refusal }
+import ./adjust { Handle, Refusal }
 import ./bench { Bench }
 import ./geometry { cell_count }
 import ./panel { Panel }
 import ./paper { Paper }
 import ./score { Target, is_right }
 
-const full_advice = "That's all of your guides. Remove one to draw it again, or join the parade."
+const full_advice =
+  "That's all of your guides. Press one's picture to adjust it, or join the parade."
 
 pub fn free_advice(bench: Bench) -> Text {
   if bench.is_full() { return full_advice }
+  if bench.strokes.size > 1 {
+    return "Draw some more, or press a guide's small picture to move it, bend it or change its paper."
+  }
+
   "There's no design here, and no judges. Try a few curves in different papers, and see where they meet."
 }
 
@@ -26,12 +31,22 @@ pub fn advice(bench: Bench, target: Target) -> Text {
     return "Rows spread until they meet another color. Pick one, and draw on the other side of a border."
   }
 
-  "{paper.label} is missing from {count.with_noun("cell", "cells")}. Colors meet halfway between their guides."
+  "{paper.label} is missing from {count.with_noun("cell", "cells")}. Colors meet halfway between their guides. Press one's picture to adjust it."
+}
+
+// `mark` is the handle that the arrows would move.
+pub fn adjusting_advice(mark: Handle?) -> Text {
+  match mark {
+    none =>
+      "Drag a handle to bend this guide, or anywhere else to move it. Or use the arrows and Space."
+    some(:corner(index)) => "The arrows move corner {index + 1}. Space steps on."
+    some(:midway(index)) => "The arrows make a new corner after corner {index + 1}. Space steps on."
+  }
 }
 
 pub table reason_for(refusal: Refusal) -> Str {
   :too_many_corners => "A guide can have only 120 corners, so there's no room for another."
-  :too_long => "A guide can be only 500 cells long, so this one can't stretch that far."
+  :too_long         => "A guide can be only 500 cells long, so this one can't stretch that far."
 }
 
 // The paper that's wanted in the most wrong cells, and how many those are.

@@ -21,6 +21,11 @@ pub view Help(commands: [Command<Shortcut>], on.close) {
         "and a guide's repeats are free. Every design can be matched perfectly with one for each paper."
       </li>
       <li>
+        <strong>"Adjust a guide by pressing its small picture. "</strong>
+        "Drag a handle to bend it, or anywhere else to move it. Paper and Repeat change it, Remove "
+        "takes it away, and Done puts it down."
+      </li>
+      <li>
         <strong>"The judges count the right cells. "</strong>
         "{Ribbon.all.map(ribbon => "{ribbon.label} takes {ribbon.least / 100}%").join(", ")}."
       </li>
@@ -28,7 +33,9 @@ pub view Help(commands: [Command<Shortcut>], on.close) {
     <h2>"Keys"</h2>
     <p>
       "Hold Shift as you drag for a straight line. To draw without a pointer, tab to the panel and "
-      "move with the arrows. Space pins a corner, and Enter ends the guide."
+      "move with the arrows. Space pins a corner, and Enter ends the guide. "
+      "The arrows move a picked guide two cells, or half a cell with Shift. Space steps through its "
+      "handles, and the arrows then move the marked one."
     </p>
     <shortcuts.Sheet commands={commands}/>
     <button class="primary" on.click={on.close()}>"Back to the panel"</button>

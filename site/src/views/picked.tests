@@ -84,3 +84,17 @@ test "another tab's change puts the guide down, and no choice lands on the one i
   expect picked(tab) is none and saved_strokes(tab) == theirs
   expect papers_laid(tab) == ["Blue", "Aqua", "Gold", "Red"]
 }
+
+test "the advice and the help teach adjusting" {
+  tab = open_laid(first_try())
+  expect tab.has_text(css(".advice"), "Press one's picture to adjust it.")
+  tab.click(picture(2))
+  expect tab.has_text(css(".advice"), "Drag a handle to bend this guide")
+  for words in ["move corner 1.", "a new corner after corner 1.", "move corner 2."] {
+    tab.press("space")
+    expect tab.has_text(css(".advice"), words)
+  }
+
+  tab.click("How to play")
+  expect tab.has_text(css(".help"), "Adjust a guide by pressing its small picture.")
+}

@@ -6,7 +6,7 @@ import widgets/shortcuts
 import ./commands { commands_for, run }
 import ./help { Help }
 import ../designs/design { Design, last_number }
-import ../rules/advice { advice, free_advice, reason_for }
+import ../rules/advice { adjusting_advice, advice, free_advice, reason_for }
 import ../rules/score { score }
 import ./board { Board }
 import ./picked { PickedButtons }
@@ -73,6 +73,8 @@ view Prompt(work: session) {
     <p class="advice" role="status">
       if work.refusal is some(refusal) {
         {reason_for(refusal)}
+      } else if work.picked is not none {
+        {adjusting_advice(work.shown_mark)}
       } else if work.trace is not none and work.bench.is_full() {
         "The panel is full. Remove a guide to make room for your line."
       } else if work.trace?.is_out_of_cord() == true {
