@@ -16,6 +16,8 @@
 .workshop > header {
   grid-area: header;
   display: flex;
+  flex-wrap: wrap;
+  justify-content: end;
   align-items: center;
 }
 
@@ -84,8 +86,20 @@ legend {
   cursor: not-allowed;
 }
 
+/* A handle on the edge shows whole, and can be taken from outside. Nothing else passes the edge. */
 .adjusting .drawing {
+  overflow: visible;
   cursor: move;
+}
+
+.adjusting .drawing > :not(.picked) {
+  clip-path: inset(0) view-box;
+}
+
+.scoreboard,
+.drawing,
+.prompt {
+  scroll-margin: 0.5rem;
 }
 
 .drawing path {
@@ -111,6 +125,10 @@ legend {
   fill: white;
   stroke: #1c1226;
   stroke-width: 0.45;
+}
+
+.reach {
+  fill: transparent;
   cursor: grab;
 }
 
@@ -398,6 +416,15 @@ fieldset .tile[aria-pressed="true"],
     order: -1;
   }
 
+  .adjusting .prompt {
+    order: -2;
+  }
+
+  /* Or the panel would jump under the finger whenever the score made this line wrap. */
+  .adjusting .goal {
+    min-height: 2lh;
+  }
+
   .advice {
     min-height: 2.8em;
   }
@@ -408,5 +435,49 @@ fieldset .tile[aria-pressed="true"],
 
   .meter {
     margin-block: 0.35rem;
+  }
+}
+
+@media (max-width: 500px), (max-height: 500px) {
+  .picked circle {
+    transform: scale(1.6);
+    transform-box: fill-box;
+    transform-origin: center;
+  }
+
+  .picked .reach {
+    transform: scale(2.3);
+  }
+
+  .picked-buttons button {
+    height: 2.75rem;
+  }
+}
+
+/* On a phone that's on its side, Remove and Done go beside the panel, since there's no room below. */
+@media (max-height: 500px) and (orientation: landscape) {
+  .workshop.adjusting {
+    --board: min(100dvh - 2.5rem, 48vw);
+
+    grid-template:
+      "board header" auto
+      "board score" auto
+      "board tools" 1fr
+      / var(--board) minmax(0, var(--side));
+    gap: 0.5rem 1.25rem;
+    padding: 1.25rem 1rem;
+  }
+
+  .adjusting .board {
+    position: sticky;
+    top: 1.25rem;
+  }
+
+  .adjusting .scoreboard {
+    grid-template-columns: 30% 1fr;
+  }
+
+  .adjusting .prompt {
+    order: -2;
   }
 }

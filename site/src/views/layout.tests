@@ -1,5 +1,7 @@
-import test_tabs { css, wait }
-import ../helpers { board, open_workshop }
+import test_tabs { BrowserTab, css, open_blank_tab, wait }
+import ../designs/design { numbered }
+import ../helpers { board, corners_shown, open_workshop, picture, store_strokes }
+import ../rules/helpers as points { through }
 
 with test_tabs
 
@@ -32,5 +34,65 @@ test "on a phone, each screen opens at its top" {
     tab.click(step)
     wait(300ms)
     expect tab.bounding_box(css("main")).y == 0.0
+  }
+}
+
+fn open_phone(address: Str) -> BrowserTab {
+  tab = open_blank_tab()
+  tab.add_touch_screen()
+  tab.visit(address)
+  tab.set_frame_rate(4)
+  tab.set_reduced_motion(true)
+  tab
+}
+
+test "on a phone either way up, picking leaves the panel, Remove and Done in view together" {
+  set_time_limit(300s)
+  tab = open_phone("/?panel={each("994", "free")}")
+  tab.tap(board())
+  for (width, height) in [(320, 480), (360, 560), (390, 844), (568, 320), (667, 375), (844, 340)] {
+    tab.resize(width, height)
+    wait(1s)
+    tab.tap(picture(1))
+    wait(1s)
+    for target in [board(), "Remove", "Done", css(".advice")] {
+      box = tab.bounding_box(target)
+      expect (width, box.y >= 0.0 and box.y + box.height <= F64(height)) == (width, true)
+    }
+
+    expect (width, tab.overflows_horizontally(css("html"))) == (width, false)
+    tab.tap("Done")
+  }
+}
+
+test "a finger takes a handle from 20 pixels away, and one on the edge from outside the panel" {
+  set_time_limit(120s)
+  tab = open_phone("/?panel=1")
+  tab.resize(332, 640)
+  store_strokes(tab, [through([(50, 50), (100, 0)])])
+  tab.tap(picture(1))
+  expect tab.bounding_box(board()).width == 300.0 and not tab.overflows_horizontally(css("html"))
+  for (x, y) in [(50.0, 56.7), (102.0, -2.0)] {
+    main = tab.bounding_box(css("main"))
+    box = tab.bounding_box(board())
+    tab.finger_down(css("main"), box.x - main.x + 3.0 * x, box.y - main.y + 3.0 * y)
+    tab.finger_move(board(), x - 10.0, y + 10.0)
+    tab.finger_up()
+  }
+
+  expect corners_shown(tab) == "40,60 90,10"
+}
+
+test "the panel stays put under a finger as the score changes" {
+  set_time_limit(120s)
+  tab = open_phone("/?panel=1")
+  tab.resize(320, 900)
+  store_strokes(tab, numbered(1).strokes)
+  tab.tap(picture(2))
+  box = tab.bounding_box(board())
+  tab.finger_down(board(), 30, 10)
+  for x in [33.0, 36.0, 45.0] {
+    tab.finger_move(board(), x, 10)
+    expect tab.bounding_box(board()) == box and tab.texts(css(".goal")) != ["Every cell is right"]
   }
 }

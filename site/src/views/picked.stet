@@ -12,6 +12,7 @@ pub view PickedGuide(stroke: Stroke, mark: Handle?) {
     <Cord path={stroke_path(Stroke { ..stroke, fold: :single })} color={stroke.paper.color}/>
     for index, handle in handles_of(stroke) key index {
       position = handle.position_on(stroke)
+      <circle class="reach" cx={position.x} cy={position.y} r="1.7"/>
       <circle
         class="handle"
         cx={position.x}

@@ -5,7 +5,7 @@ import ../rules/score { Ribbon, Score, as_percent, next_ribbon }
 import ./design_picture { DesignPicture }
 
 pub view Scoreboard(design: Design, right: Score) {
-  <section class="scoreboard" aria-label="Match">
+  <section id="match" class="scoreboard" aria-label="Match">
     <DesignPicture design={design} class="design" role="img" aria-label="The design"/>
     <div>
       <h2>"Match"</h2>

@@ -85,6 +85,9 @@ pub view GuideList(work: session) {
 view GuideButton(work: session, index: Size, stroke: Stroke) {
   fn pick() {
     work.pick(index)
+
+    // On a small screen the later of these matter more.
+    for id in ["match", "prompt", "panel"] { Window.scroll_into_view(id) }
     Window.focus("panel")
   }
 

@@ -68,7 +68,7 @@ view Prompt(work: session) {
   live next_step =
     work.design.map(design => advice(work.bench, design.target)) else free_advice(work.bench)
 
-  <div class="prompt" tabindex="-1">
+  <div id="prompt" class="prompt" tabindex="-1">
     if work.picked is not none { <PickedButtons work={work}/> }
     <p class="advice" role="status">
       if work.refusal is some(refusal) {
