@@ -1,11 +1,15 @@
+import random
 import test_tabs { BrowserTab, css }
+import ../designs/design { numbered }
 import ../helpers {
   board, cells_for, cells_shown, choices, corners_shown, drag, drag_and_let_go, draw, first_try,
   open_laid, open_workshop, paper_shown, papers_laid, picked, picture, saved_strokes, scoring,
   store_strokes,
 }
+import ../rules/bench { Bench }
 import ../rules/helpers as points { spiral, through }
 import ../rules/paper { Paper }
+import ../rules/score { score }
 
 with test_tabs
 
@@ -162,4 +166,64 @@ test "a drag is dropped by a change that this tab only learns of as it's let go"
   tab.pointer_up()
   expect picked(tab) is none and cells_shown(tab) == scoring(7168)
   expect saved_strokes(tab) == first_try()[1..]
+}
+
+type Act = pick | move | bend | dropped_drag | mark | arrow | paper | repeat | undo | redo
+
+fn perform(tab: BrowserTab, act: Act, edit rng: random.Rng) {
+  from = (1.0 + 98.0 * rng.float(), 60.0)
+  to = (105.0 * rng.float(), 100.0 * rng.float())
+  choice = rng.below(4)
+  match act {
+    :pick => tab.click(picture(choice + 1))
+    :move => drag_and_let_go(tab, [from, to])
+    :bend => {
+      corner = saved_strokes(tab)[picked_index(tab)].points[0]
+      spot = (F64(corner.x.clamp(2, 198)) / 2.0, F64(corner.y.clamp(2, 198)) / 2.0)
+      drag_and_let_go(tab, [spot, from, to])
+    }
+    :dropped_drag => {
+      drag(tab, [from, to])
+      tab.press("escape")
+      tab.pointer_up()
+    }
+    :mark => for _ in 0..=choice { tab.press_in(board(), "space") }
+    :arrow => tab.press_in(board(), ["left", "up", "shift+right", "shift+down"][choice])
+    :paper => tab.press("{choice + 1}")
+    :repeat => tab.click(["Mirror", "Mirror both ways", "Five turns", "Eight turns"][choice])
+    :undo => tab.press("ctrl+z")
+    :redo => tab.press("ctrl+shift+z")
+  }
+}
+
+fn picked_index(tab: BrowserTab) -> Int {
+  label = picked(tab) else panic("a guide is picked")
+  (label[..1].to_int() else panic("it has a number")) - 1
+}
+
+test "any mix of adjustments agrees with a plain list of versions, each laid afresh" {
+  set_time_limit(300s)
+  (tab, target) = (pick_gold(), numbered(1).target)
+  var rng = random.new(1), versions = [first_try()].list(), now = 0
+  for _ in 0..120 {
+    act = Act.all[rng.below(Act.all.size)]
+    perform(tab, act, edit rng)
+    (strokes, index) = (saved_strokes(tab), picked_index(tab))
+    match act {
+      :pick | :dropped_drag | :mark => {}
+      :undo => now = max(now - 1, 0)
+      :redo => now = min(now + 1, versions.size - 1)
+      else => if strokes[index] != versions[now][index] {
+        next = versions[now][..index] + [strokes[index]] + versions[now][index + 1..]
+        now += 1
+        versions = versions[..now] + [next]
+      }
+    }
+
+    expect (act, strokes) == (act, versions[now])
+    expect cells_shown(tab) == scoring(score(Bench(strokes).panel, target))
+    expect (tab.is_enabled("Undo"), tab.is_enabled("Redo")) == (now > 0, now < versions.size - 1)
+  }
+
+  expect now > 20
 }
