@@ -75,17 +75,18 @@ The brief leaves some things open, and they're settled like this:
   back nothing else. It waits, still shown, wherever the focus goes, and through removing, clearing,
   the help and the parade, which doesn't judge it. Redo does nothing meanwhile. It isn't saved, so a
   reload drops it, and so does leaving for another panel or the gallery.
-- A waiting line is shown with the paper and repeat that are chosen now, and laid with those that are
-  chosen when it ends. Back on the panel, the keys go on from its last corner. A drag adds to it, with
-  or without Shift, and a touch that's interrupted leaves it as it was.
+- A waiting line is shown with the paper and repeat that are chosen for drawing, and laid with those
+  that are chosen when it ends. Back on the panel, the keys go on from its last corner. A drag adds to
+  it, with or without Shift, and a touch that's interrupted leaves it as it was.
 - If another tab has taken the last place, ending a line lays nothing, however it was drawn. The page
   says that the panel is full, and the line waits, with its last corner, to be ended when there's room.
-- One press, single or double, removes one guide at most. A click, a tap or a key counts as the rest
-  of a double press if the browser says so, or if it comes within 0.6 seconds of the last, on the same
-  picture or within 30 pixels. Undo and Redo take a step for every press.
+- One press, single or double, removes one guide at most. After a press on a guide's picture, Remove
+  or Done, the rest of a double press does nothing to whatever it lands on. A click or a tap counts as
+  that if the browser says so, or if it comes within 0.6 seconds and 30 pixels of the last. Undo and
+  Redo take a step for every press.
 - A numbered design never changes, since saved guides and best scores are measured against it.
 - Two tabs on one panel add to each other's guides. If a tab finds that it missed the other's work,
-  it catches up, and drops a removal, a clearing, an Undo or a Redo that was meant for what it showed.
+  it catches up, and drops any step but a new line, since that step was meant for what it showed.
   A tab writes the guides only when its own player changes them.
 - A panel starts from what earlier versions of the page saved. From its first change on, it's saved
   in a place that those versions don't read.
@@ -120,7 +121,8 @@ The brief leaves some things open, and they're settled like this:
   Redo changes the number of corners.
 - Paper, Repeat and Hint follow the picked guide. A waiting line keeps the paper and repeat that were
   chosen for drawing. Escape drops a drag first, then the pick, then the line, one for each press.
-  Undo drops a drag first, and then the line.
+  Putting a guide down that way focuses the panel. Undo drops a drag first, and then the line.
+- On a phone, picking scrolls the panel, Remove and Done into view, and the score if there's room.
 
 ### What's proved
 
@@ -135,11 +137,19 @@ The brief leaves some things open, and they're settled like this:
   those, and nothing else. The turns are evenly spaced, and a mirror image is exact. A turned corner
   is the nearest point, with halfway settled as above. That's by a table of sines and cosines, which
   is only tested.
-- After any adding, removing, clearing, undoing or redoing, the panel is fringed from just the
-  strokes that remain, in their order. A stroke is added unless there are eight already.
+- After any adding, adjusting, removing, clearing, undoing or redoing, the panel is fringed from just
+  the strokes that remain, in their order. A stroke is added unless there are eight already.
 - Undo takes back the change that was just made, and Undo and Redo take each other back. With no step
   to take, as on a panel that has just been opened, they leave the strokes alone. Going back several
   steps is only tested.
+- Replacing a guide's stroke changes no other, keeps its place, and is one step. If the stroke is the
+  same, nothing changes, not even Redo. That the page replaces the picked one, once for each
+  adjustment, is only tested.
+- The panel that's worked out during a drag has the colors of any with the strokes that letting go
+  would give, whether that was adjusted or laid afresh.
+- A move shifts every corner equally, by the amount asked or until one meets the edge, across and down
+  separately. A bend moves or makes just one corner. No drag changes a paper or a repeat, and only one
+  by a handle changes a shape.
 - Pinning, dragging and pulling straight never change an unfinished line up to its last pinned corner.
   That the page holds on to the line is only tested.
 - The score is the number of cells whose color is the design's. It's 10,000 just when all of them are.
@@ -157,7 +167,12 @@ The brief leaves some things open, and they're settled like this:
   site/src/designs/fingerprints.txt has a fingerprint of each one's hints and cells.
 - How a drag or the keys make a stroke, and that the repeats shown meanwhile are those that get laid.
 - That a line waits, through every button but Undo, and through mixed errands.
-- That one press removes one guide, for nine ways of pressing with a mouse, a finger and the keys.
+- That one press picks or removes one guide, for nine ways of pressing with a mouse, a finger and the
+  keys.
+- Where the handles are, which handle or copy a press takes, how far a drag asks to go, and when a
+  bend is refused.
+- That a dropped drag leaves no trace, and what puts a guide down. One run of 120 mixed acts on the
+  page is compared with a plain list of versions, each laid afresh.
 - Long runs of changes, Undo and Redo, against a plain list of versions.
 - Where the tufts go. On generated panels, no cell grows two, no tip reaches more than a cell past a
   border, and strands come within 0.7 of the middle of every cell that's off a cord. A guide past the
@@ -175,18 +190,20 @@ The brief leaves some things open, and they're settled like this:
 Nobody has listened to the drums. slow/real-browser.py checks that they sound, and aren't clipped.
 Speed was measured only without a GPU, where the parade ran at about 15 frames a second, nearly all
 of it spent filling pixels. With eight of the longest scribbles, each turned eight times, removing a
-guide took about a second and a half.
+guide took about a second and a half, an arrow up to a second, and each move of a drag a tenth. With
+eight guides of 15 corners, each turned six times, a drag ran at 60 moves a second, or 30 with Misses.
 
 ## The code
 
 | In site/src | What's there |
 |-|-|
-| rules/ | Distance, the panel, strokes, repeats, undo and the score. Start with panel.stet |
+| rules/ | Distance, the panel, strokes, repeats, adjusting, undo and the score. Start with panel.stet |
 | designs/ | The motifs. A design is itself a panel, fringed from guides that are hidden |
 | art/ | Where the tufts go, and how they, the dancer and the street are painted. Also the music |
 | views/ | The three screens, and session.stet, which has the state of the open panel |
 
 The page uses Stet's look, icons, dialog, tooltips, toasts, shortcuts and extra/undo. It leaves out
 extra/gestures and extra/zoomable, which turn a drag into panning, since here a drag has to draw.
-Stet's own guard against a double press needs a new button in the old one's place. The guides' buttons
-stay put, so that the focus does, and views/press.stet guards them, from the keys too.
+Nor does extra/gestures suit adjusting: it takes a mouse's drag of half a cell for a tap. Stet's own
+guard against a double press lasts half a second, and is for controls. views/press.stet also covers
+slower taps, and the panel.
