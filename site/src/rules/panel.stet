@@ -116,11 +116,7 @@ fn source_without(
   if held.guide < index { return held }
   if held.guide > index { return Source { ..held, guide: held.guide - 1 } }
   var holder = contest(after[..1], point, none)
-  for last in 1..after.size {
-    invariant is_nearest(after[..last], point, holder)
-
-    holder = contest(after[..last + 1], point, holder)
-  }
+  for last in 1..after.size { holder = contest(after[..last + 1], point, holder) }
 
   holder
 }

@@ -61,12 +61,13 @@ pub helper session(project: Project) {
   live dragged = if @drag is some(drag) and drag.stroke != drag.start { drag.stroke } else { none }
 
   // This is the panel that letting go would give.
-  pub live shown_panel =
-    if @dragged is some(stroke) and @picked is some(index) and @others is some(others) {
-      others.with_guide(index, stroke.guide())
-    } else {
-      @bench.panel
-    }
+  pub live shown_panel = if @dragged is some(stroke)
+      and @picked is some(index)
+      and @others is some(others) {
+    others.with_guide(index, stroke.guide())
+  } else {
+    @bench.panel
+  }
 
   pub live right = if @design is some(design) { score(@bench.panel, design.target) } else { 0 }
   pub live best = @saved.best
@@ -176,7 +177,13 @@ pub helper session(project: Project) {
   }
 
   pub fn cancel() {
-    if @drag is not none { drop_drag() } else if @picked is not none { put_down() } else { @trace = none }
+    if @drag is not none {
+      drop_drag()
+    } else if @picked is not none {
+      put_down()
+    } else {
+      @trace = none
+    }
   }
 
   pub fn change(step: Step) {

@@ -41,7 +41,9 @@ pub view Workshop(work: session) {
   <main class="workshop" class.adjusting={work.picked is not none} on.keydown={press_key(event)}>
     <DoublePressGuard would_draw={work.picked is none}/>
     <Heading design={work.design} on.help={@shows_help = true}/>
-    if work.design is some(design) { <Scoreboard design={design} right={score(work.shown_panel, design.target)}/> }
+    if work.design is some(design) {
+      <Scoreboard design={design} right={score(work.shown_panel, design.target)}/>
+    }
     <Board work={work}/>
     <div class="tools">
       <PaperPicker work={work}/>
