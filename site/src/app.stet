@@ -6,9 +6,12 @@ import widgets/tooltips
 import ./designs/design { Number }
 import ./designs/project { Project }
 import ./views/parade { Parade }
+import ./views/press { PressClock, Stamps }
 import ./views/session { session }
 import ./views/welcome { Welcome }
 import ./views/workshop { Workshop }
+
+with PressClock = Stamps {}
 
 // This is 0 until a numbered panel has been opened.
 live latest = storage.slot("latest", 0, shows_notice: false)

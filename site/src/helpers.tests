@@ -6,6 +6,7 @@ import ./designs/design { Number, numbered }
 import ./rules/helpers as points { through }
 import ./rules/paper { Paper }
 import ./rules/stroke { Stroke }
+import ./views/press { PressClock }
 import ./views/saved { Saved }
 
 pub fn board() -> Text { css(".drawing") }
@@ -74,6 +75,15 @@ pub fn open_laid(strokes: [Stroke]) -> BrowserTab {
 
 // The guides' small pictures are counted from 1.
 pub fn picture(number: Int) -> Text { css(".slots > :nth-child({number})") }
+
+// The test's browser stamps taps in real time, and holds each back for half a second if it's near
+// the last, or longer on a busy machine. With this clock, the pauses are the ones that a test asks
+// for.
+pub data TestClock {}
+
+pub TestClock is PressClock {
+  fn time_of(self, _stamp: F64) -> F64 { F64(Clock.now().ms()) }
+}
 
 // Each tap is so many pixels right of the target's middle, and lands on whatever is there by then.
 pub fn tap_about(tab: BrowserTab, target: Str, strays: [F64], pause: Duration) {

@@ -10,9 +10,21 @@ const farthest_stray = 30.0
 // `count` is how many clicks in a row the browser makes it.
 data Press { time: F64, spot: Vector, count: Int }
 
+// When an event with this stamp happened. A test that chooses the pauses between taps fakes it.
+pub port PressClock {
+  time_of(stamp: F64) -> F64
+}
+
 // The time is the event's own, since a removal can keep the page busy for over a second.
+pub data Stamps {}
+
+pub Stamps is PressClock {
+  fn time_of(self, stamp: F64) -> F64 { stamp }
+}
+
 fn press_of(event: MouseEvent) -> Press {
-  Press { time: event.time_stamp, spot: xy(event.client_x, event.client_y), count: event.detail }
+  time = PressClock.time_of(event.time_stamp)
+  Press { time, spot: xy(event.client_x, event.client_y), count: event.detail }
 }
 
 // A browser counts a mouse's clicks, but not always taps.

@@ -1,11 +1,11 @@
 // However a hand presses a guide's picture, Remove or Done, that's all that it presses.
 import test_tabs { BrowserTab, wait }
-import ../helpers { board, choices, open_laid, papers_laid, picked, picture, tap_about }
+import ../helpers { TestClock, board, choices, open_laid, papers_laid, picked, picture, tap_about }
 import ../rules/helpers as points { at }
 import ../rules/paper { Paper }
 import ../rules/stroke { Stroke }
 
-with test_tabs
+with test_tabs, PressClock = TestClock {}
 
 fn open_with(papers: [Paper]) -> BrowserTab {
   open_laid(List.filled_by(papers.size, index => Stroke {

@@ -1,11 +1,12 @@
 import test_tabs { BrowserTab, css, open_tab, wait }
 import ../helpers {
-  board, cells_for, cells_shown, drag, draw, open_four_dots, open_workshop, paper_shown,
+  TestClock, board, cells_for, cells_shown, drag, draw, open_four_dots, open_workshop, paper_shown,
   papers_laid, picture, remove, scoring, tap_about,
 }
 import ../rules/paper { Paper }
+import ./press { PressClock }
 
-with test_tabs
+with test_tabs, PressClock = TestClock {}
 
 // Column 30 is exactly as far from one guide as from the other.
 fn draw_two_uprights(tab: BrowserTab) {
