@@ -54,6 +54,7 @@ each panel's guides and its best score in a parade, even if it's killed.
 5. An adjusted panel has just the colors and score of the same strokes laid afresh in that order, and
    reopens the same.
 6. One Undo takes back one whole adjustment, and a dropped drag leaves no trace.
+7. Smaller restores exactly a guide that Larger has just changed.
 
 The brief leaves some things open, and they're settled like this:
 
@@ -110,11 +111,21 @@ The brief leaves some things open, and they're settled like this:
   press is taken to the nearest half cell, and the stroke as drawn wins a tie. That stroke moves by
   half cells, and stops at the edge, across and down separately.
 - A press is a tap, and changes nothing, until it has gone 3 pixels, or 6 for a finger.
-- Each drag, arrow press, or change of paper or repeat is one step, and is saved. Whatever leaves the
-  guide as it was is no step, and keeps Redo. Undoing or redoing an adjustment keeps the pick.
+- Larger takes every corner of the stroke as drawn to 21/20 of its distance from the middle of the
+  panel, and Smaller to 20/21, even when a handle is marked. Across and down are each rounded to the
+  nearest half cell, and halfway goes away from the middle. Corners that come together are both kept.
+- Larger changes nothing if it would put a corner off the panel, or lengthen the stroke beyond 500
+  cells, and the page says why. Stopping just that corner at the edge would bend the guide, and
+  Smaller couldn't restore it. A repeat may pass the edge, as ever. Smaller is never refused.
+- Every click or tap on Larger or Smaller counts, and the buttons stay where they are. The rest of a
+  double press on a guide's picture is still dropped if it lands on one. A held key counts once, and
+  with Ctrl or Command the keys are left to the browser.
+- Each drag, arrow press, Larger, Smaller, or change of paper or repeat is one step, and is saved.
+  Whatever leaves the guide as it was is no step, and keeps Redo. Undoing or redoing an adjustment
+  keeps the pick.
 - During a drag, the colors, misses and score are what letting go would give, and nothing is saved or
-  judged. Escape, Undo or an interrupted touch drops just the drag. Redo, Paper, Repeat, Space and the
-  arrows do nothing meanwhile.
+  judged. Escape, Undo or an interrupted touch drops just the drag. Redo, Paper, Repeat, Larger,
+  Smaller, Space and the arrows do nothing meanwhile.
 - A held arrow is like a drag: it's one step, saved when it's let go, and Escape or Undo drops it.
   Another key, a press or a loss of focus ends it as letting go would.
 - Only Space marks a handle. The mark goes back to the whole guide if its handle goes, or if Undo or
@@ -122,7 +133,8 @@ The brief leaves some things open, and they're settled like this:
 - Paper, Repeat and Hint follow the picked guide. A waiting line keeps the paper and repeat that were
   chosen for drawing. Escape drops a drag first, then the pick, then the line, one for each press.
   Putting a guide down that way focuses the panel. Undo drops a drag first, and then the line.
-- On a phone, picking scrolls the panel, Remove and Done into view, and the score if there's room.
+- On a phone, picking scrolls the panel, Larger, Smaller, Remove and Done into view, and the score if
+  there's room.
 
 ### What's proved
 
