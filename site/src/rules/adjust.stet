@@ -1,5 +1,6 @@
-// The two ways to adjust a stroke: moving all of it, and bending it by a handle.
+// The ways to adjust a stroke: moving all of it, bending it by a handle, and resizing it.
 import ./geometry { Point, is_on_panel, steps_across, steps_per_cell }
+import ./repeat { middle }
 import ./stroke { Stroke, most_points }
 import ./trace { cord_length }
 import ./vector { Vector, position_of }
@@ -76,8 +77,8 @@ pub fn Handle.position_on(self, stroke: Stroke) -> Vector {
   }
 }
 
-// Why a bend can't be made.
-pub type Refusal = too_many_corners | too_long
+// Why a stroke can't be bent, or made larger.
+pub type Refusal = too_many_corners | too_long | off_panel
 
 pub fn bent(stroke: Stroke, handle: Handle, to: Point) -> Stroke fails Refusal {
   require handle.is_on(stroke) and is_on_panel(to)
@@ -98,11 +99,75 @@ pub fn bent(stroke: Stroke, handle: Handle, to: Point) -> Stroke fails Refusal {
   }
 
   if points.size > most_points { fail Refusal.too_many_corners }
-
-  // A stroke can be a little longer than the cord already, since its corners were rounded.
-  longest = max(cord_length, length_of(stroke.points))
-  if length_of(points) > longest + rounding_error { fail Refusal.too_long }
+  if is_overstretched(stroke, points) { fail Refusal.too_long }
   Stroke { ..stroke, points }
+}
+
+// It's all or nothing, since `smaller` couldn't restore a corner that had stopped at the edge.
+pub fn larger(stroke: Stroke) -> Stroke fails Refusal {
+  claim never panics
+  claim if succeeds { is_scaled(result, stroke, 21, 20) }
+
+  // The edge stops it just when a corner is within two cells of one.
+  spec has_room = every point in stroke.points { 5 <= point.x <= 195 and 5 <= point.y <= 195 }
+  claim has_room == not (fails Refusal.off_panel)
+
+  points = stroke.points.map(point => scaled(point, 21, 20))
+  if not points.all(is_on_panel) { fail Refusal.off_panel }
+  if is_overstretched(stroke, points) { fail Refusal.too_long }
+  Stroke { ..stroke, points }
+}
+
+pub fn smaller(stroke: Stroke) -> Stroke {
+  claim never panics
+  claim is_scaled(result, stroke, 20, 21)
+
+  // No run gets longer, across or down, so the cord always reaches.
+  claim every end in 1..result.points.size {
+    spec (from, to) = (stroke.points[end - 1], stroke.points[end])
+    (result.points[end].x - result.points[end - 1].x).abs() <= (to.x - from.x).abs()
+      and (result.points[end].y - result.points[end - 1].y).abs() <= (to.y - from.y).abs()
+  }
+
+  Stroke { ..stroke, points: stroke.points.map(point => scaled(point, 20, 21)) }
+}
+
+pub proof fn smaller_restores(stroke: Stroke) {
+  claim if larger(stroke) returns grown { smaller(grown) == stroke }
+}
+
+// To `top / bottom` of its distance from the middle. It's in whole numbers, so halfway is seen to
+// be.
+fn scaled(point: Point, top: Int, bottom: Int) -> Point {
+  Point { x: scaled_place(point.x, top, bottom), y: scaled_place(point.y, top, bottom) }
+}
+
+fn scaled_place(place: Int, top: Int, bottom: Int) -> Int {
+  distance = (2 * (place - middle).abs() * top + bottom) / (2 * bottom)
+  if place < middle { middle - distance } else { middle + distance }
+}
+
+// It has the same paper and repeat, and each corner in its turn.
+spec fn is_scaled(after: Stroke, before: Stroke, top: Int, bottom: Int) -> Bool {
+  after.paper == before.paper
+    and after.fold == before.fold
+    and after.points.size == before.points.size
+    and every index, point in before.points {
+      is_rounded(after.points[index].x - 100, (point.x - 100) * top, bottom)
+        and is_rounded(after.points[index].y - 100, (point.y - 100) * top, bottom)
+    }
+}
+
+// `found` is within half of `top / bottom`, and it's only as far off as that if it's farther
+// from 0.
+spec fn is_rounded(found: Int, top: Int, bottom: Int) -> Bool {
+  error = (found * bottom - top).abs()
+  2 * error < bottom or (2 * error == bottom and (found * bottom).abs() > top.abs())
+}
+
+// A stroke can be a little longer than the cord already, since its corners were rounded.
+fn is_overstretched(stroke: Stroke, points: [Point]) -> Bool {
+  length_of(points) > max(cord_length, length_of(stroke.points)) + rounding_error
 }
 
 fn length_of(points: [Point]) -> F64 {

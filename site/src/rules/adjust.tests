@@ -43,3 +43,36 @@ test "a stroke that's over 500 cells already can be bent, but not lengthened" {
   expect bent(long, :corner(6), at(136, 20)).points[6] == at(136, 20)
   expect bent(long, :corner(6), at(180, 65)) fails Refusal.too_long
 }
+
+test "a corner that lands halfway goes away from the middle, on every side" {
+  stroke = through([(45, 35), (55, 65)], paper: :gold, fold: :mirror)
+  grown = through([(44.5, 34), (55.5, 66)], paper: :gold, fold: :mirror)
+  expect larger(stroke) == grown and smaller(grown) == stroke
+}
+
+test "corners that come together are both kept" {
+  expect smaller(through([(55, 50), (55.5, 50)])) == through([(55, 50), (55, 50)])
+}
+
+test "a stroke can grow right up to the edge, and not at all if one corner would pass it" {
+  expect larger(through([(2.5, 97.5), (97.5, 2.5)], fold: :eight))
+    == through([(0, 100), (100, 0)], fold: :eight)
+  corner = each((2.0, 50.0), (98.0, 50.0), (50.0, 2.0), (50.0, 98.0))
+  expect larger(through([(30, 30), corner, (70, 70)])) fails Refusal.off_panel
+}
+
+// It goes to and fro along the middle row.
+fn shuttle(left: F64, right: F64, runs: Int) -> Stroke {
+  through(List.filled_by(runs + 1, index => (if index % 2 == 0 { left } else { right }, 50.0)))
+}
+
+test "a stroke can grow to 500 cells long, and no longer" {
+  expect larger(shuttle(26, 74, 10)) == shuttle(25, 75, 10)
+  expect larger(shuttle(26, 74.5, 10)) fails Refusal.too_long
+}
+
+test "a stroke that's over 500 cells already can be resized, but not lengthened" {
+  expect larger(shuttle(60, 64.5, 112)) == shuttle(60.5, 65, 112)
+  expect smaller(shuttle(60.5, 65, 112)) == shuttle(60, 64.5, 112)
+  expect larger(shuttle(61, 65.5, 112)) fails Refusal.too_long
+}

@@ -47,6 +47,7 @@ pub fn adjusting_advice(mark: Handle?) -> Text {
 pub table reason_for(refusal: Refusal) -> Str {
   :too_many_corners => "A guide can have only 120 corners, so there's no room for another."
   :too_long         => "A guide can be only 500 cells long, so this one can't stretch that far."
+  :off_panel        => "This guide can't be any larger, or a corner would leave the panel."
 }
 
 // The paper that's wanted in the most wrong cells, and how many those are.

@@ -4,7 +4,7 @@
 // rule picks its side.
 import ./geometry { Point, is_on_panel, steps_across }
 
-const middle = steps_across / 2
+pub const middle = steps_across / 2
 
 // Cosines and sines are in billionths. That's exact wherever a point can land halfway, and fine
 // enough to give the nearest point everywhere else.
