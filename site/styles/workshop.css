@@ -280,8 +280,20 @@ fieldset .tile[aria-pressed="true"],
 
 .picked-buttons {
   display: grid;
-  grid-template-columns: 1fr 1fr;
+  grid-template-columns: repeat(4, 1fr);
   gap: 0.375rem;
+}
+
+/* Each icon is over its word, so that all four fit in a row. Quick taps mustn't zoom the page. */
+.picked-buttons button {
+  flex-direction: column;
+  gap: 0.125rem;
+  min-width: 0;
+  height: 2.75rem;
+  padding: 0;
+  font-size: 0.8rem;
+  line-height: 1;
+  touch-action: manipulation;
 }
 
 .advice {
@@ -448,13 +460,9 @@ fieldset .tile[aria-pressed="true"],
   .picked .reach {
     transform: scale(2.3);
   }
-
-  .picked-buttons button {
-    height: 2.75rem;
-  }
 }
 
-/* On a phone that's on its side, Remove and Done go beside the panel, since there's no room below. */
+/* On a phone that's on its side, the guide's buttons go beside the panel, since there's no room below. */
 @media (max-height: 500px) and (orientation: landscape) {
   .workshop.adjusting {
     --board: min(100dvh - 2.5rem, 48vw);

@@ -3,7 +3,13 @@ import widgets/shortcuts { Command }
 import ../rules/paper { Paper }
 import ./session { Aid, session }
 
-pub type Shortcut = undo | redo | cancel | remove | paper(Paper) | toggle(Aid)
+pub type Shortcut = undo | redo | cancel | remove | larger | smaller | paper(Paper) | toggle(Aid)
+
+// These work too, but aren't in the help's list. Many keyboards need Shift to type a plus.
+pub const other_keys: List<Command<Shortcut>> = [
+  Command { id: :larger, label: "Larger", keys: "shift+plus" },
+  Command { id: :larger, label: "Larger", keys: "=" },
+]
 
 pub fn commands_for(work: session) -> List<Command<Shortcut>> {
   var commands = [
@@ -11,6 +17,8 @@ pub fn commands_for(work: session) -> List<Command<Shortcut>> {
     Command { id: Shortcut.redo, label: "Redo", keys: "mod+shift+z" },
     Command { id: Shortcut.cancel, label: "Drop or put down", keys: "escape" },
     Command { id: Shortcut.remove, label: "Remove", keys: "delete" },
+    Command { id: Shortcut.larger, label: "Larger", keys: "plus" },
+    Command { id: Shortcut.smaller, label: "Smaller", keys: "-" },
   ].list()
 
   if work.design is not none {
@@ -36,6 +44,8 @@ pub fn run(work: session, shortcut: Shortcut) {
       work.cancel()
     }
     :remove => work.remove_picked()
+    :larger => work.make_larger()
+    :smaller => work.make_smaller()
     :paper(paper) => work.choose_paper(paper)
     :toggle(aid) => work.toggle(aid)
   }

@@ -30,6 +30,8 @@ pub view PickedGuide(stroke: Stroke, mark: Handle?) {
 
 pub view PickedButtons(work: session) {
   <div class="picked-buttons">
+    <button on.click={work.make_larger()}><Icon name={icons.maximize_2}/>"Larger"</button>
+    <button on.click={work.make_smaller()}><Icon name={icons.minimize_2}/>"Smaller"</button>
     <button class="single-press" on.click={work.remove_picked()}>
       <Icon name={icons.x}/>"Remove"
     </button>

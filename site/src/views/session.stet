@@ -1,6 +1,6 @@
 // The state of the work on one panel, which the workshop's views share.
 import ../designs/project { Project }
-import ../rules/adjust { Handle, Refusal, handles_of }
+import ../rules/adjust { Handle, Refusal, handles_of, larger, smaller }
 import ../rules/bench { Bench }
 import ../rules/drag { Drag, Grip }
 import ../rules/paper { Paper }
@@ -49,7 +49,7 @@ pub helper session(project: Project) {
   // This is true while a drag's moves come too fast for the fringe to be painted at each.
   pub var is_sweeping = false
 
-  // This is why the latest bend was held back. It outlasts the drag, so that it can be read.
+  // This is why the latest bend or Larger was held back. It outlasts a drag, so that it can be read.
   pub var refusal: Refusal? = none
 
   // The arrows move this handle, or else the whole guide.
@@ -143,6 +143,16 @@ pub helper session(project: Project) {
 
   pub fn remove_picked() {
     if @picked is some(index) { change(:remove(index)) }
+  }
+
+  pub fn make_larger() {
+    if @drag is none and @picked_stroke is some(stroke) {
+      adjust(larger(stroke)) catch refusal { @refusal = refusal }
+    }
+  }
+
+  pub fn make_smaller() {
+    if @picked_stroke is some(stroke) { adjust(smaller(stroke)) }
   }
 
   fn adjust(stroke: Stroke) {

@@ -3,7 +3,7 @@ import browser
 import icons { Icon }
 import router
 import widgets/shortcuts
-import ./commands { commands_for, run }
+import ./commands { commands_for, other_keys, run }
 import ./help { Help }
 import ../designs/design { Design, last_number }
 import ../rules/advice { adjusting_advice, advice, free_advice, reason_for }
@@ -33,9 +33,9 @@ pub view Workshop(work: session) {
   }
 
   fn press_key(event: KeyEvent) {
-    if @listener.press(event, @commands) is some(shortcut) and shortcut != :cancel {
-      run(work, shortcut)
-    }
+    shortcut = @listener.press(event, @commands + other_keys) else return
+    if shortcut == :cancel or (event.repeat and shortcut is :larger | :smaller) { return }
+    run(work, shortcut)
   }
 
   <main class="workshop" class.adjusting={work.picked is not none} on.keydown={press_key(event)}>
