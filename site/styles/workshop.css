@@ -296,12 +296,26 @@ fieldset .tile[aria-pressed="true"],
   touch-action: manipulation;
 }
 
-.advice {
-  min-height: 4.5em;
+.advice,
+.advice-room {
   padding-left: 0.8rem;
   border-left: 3px solid var(--pink);
-  align-content: center;
   line-height: 1.4;
+}
+
+.advice {
+  min-height: 4.5em;
+  align-content: center;
+}
+
+/* This keeps room for the longest advice. A page that's scrolled to its foot would otherwise slide
+   under the finger when a shorter one came. */
+.advice-room {
+  visibility: hidden;
+}
+
+.adjusting :is(.advice, .advice-room) {
+  grid-area: 2 / 1;
 }
 
 .join {

@@ -1,6 +1,9 @@
 import test_tabs { BrowserTab, css, open_blank_tab, wait }
 import ../designs/design { numbered }
-import ../helpers { board, corners_shown, open_workshop, picture, store_strokes }
+import ../helpers {
+  board, cells_shown, corners_shown, first_try, open_workshop, picture, scoring, store_strokes,
+  tap_about,
+}
 import ../rules/helpers as points { through }
 
 with test_tabs
@@ -46,7 +49,7 @@ fn open_phone(address: Str) -> BrowserTab {
   tab
 }
 
-test "on a phone either way up, picking leaves the panel, Remove and Done in view together" {
+test "on a phone either way up, picking leaves the panel and its four buttons in view together" {
   set_time_limit(300s)
   tab = open_phone("/?panel={each("994", "free")}")
   tab.tap(board())
@@ -55,12 +58,13 @@ test "on a phone either way up, picking leaves the panel, Remove and Done in vie
     wait(1s)
     tab.tap(picture(1))
     wait(1s)
-    for target in [board(), "Remove", "Done", css(".advice")] {
+    for target in [board(), "Larger", "Smaller", "Remove", "Done", css(".advice")] {
       box = tab.bounding_box(target)
       expect (width, box.y >= 0.0 and box.y + box.height <= F64(height)) == (width, true)
     }
 
-    expect (width, tab.overflows_horizontally(css("html"))) == (width, false)
+    expect (width, tab.overflows_horizontally(css("html, .picked-buttons button")))
+      == (width, false)
     tab.tap("Done")
   }
 }
@@ -94,5 +98,45 @@ test "the panel stays put under a finger as the score changes" {
   for x in [33.0, 36.0, 45.0] {
     tab.finger_move(board(), x, 10)
     expect tab.bounding_box(board()) == box and tab.texts(css(".goal")) != ["Every cell is right"]
+  }
+}
+
+test "on a phone, three quick taps in one spot are three steps" {
+  set_time_limit(120s)
+  tab = open_phone("/?panel=1")
+  tab.resize(390, 664)
+  store_strokes(tab, first_try())
+  tab.tap(picture(3))
+  wait(1s)
+  tap_about(tab, "Smaller", [0, 0, 0], 50ms)
+  expect corners_shown(tab) == "56.5,8 89,32.5" and cells_shown(tab) == scoring(8279)
+  for right in [8065, 7741] {
+    tab.tap("Undo")
+    expect cells_shown(tab) == scoring(right)
+  }
+
+  for _ in 0..2 { tab.tap("Redo") }
+  tab.reload()
+  expect cells_shown(tab) == scoring(8279)
+}
+
+test "the buttons stay put as the score and the advice change, even at the foot of the page" {
+  set_time_limit(300s)
+  tab = open_phone("/?panel=1")
+  for (width, height) in [(320, 480), (320, 900), (390, 844), (568, 320), (844, 390), (1366, 640)] {
+    tab.resize(width, height)
+    store_strokes(tab, numbered(1).strokes)
+    tab.tap(picture(4))
+    wait(1s)
+    if height > 500 { tab.scroll_by("Larger", 0, 2000) }
+    boxes = tab.bounding_boxes(css(".picked-buttons button"))
+
+    // The score goes from perfect to below the best ribbon, and then the guide meets the edge.
+    for step in List.filled(5, "Smaller") + List.filled(9, "Larger") {
+      tab.click(step)
+      expect (height, tab.bounding_boxes(css(".picked-buttons button"))) == (height, boxes)
+    }
+
+    expect tab.has_text(css(".advice"), "can't be any larger")
   }
 }

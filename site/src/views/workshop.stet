@@ -71,7 +71,10 @@ view Prompt(work: session) {
     work.design.map(design => advice(work.bench, design.target)) else free_advice(work.bench)
 
   <div id="prompt" class="prompt" tabindex="-1">
-    if work.picked is not none { <PickedButtons work={work}/> }
+    if work.picked is not none {
+      <PickedButtons work={work}/>
+      <p class="advice-room">{adjusting_advice(none)}</p>
+    }
     <p class="advice" role="status">
       if work.refusal is some(refusal) {
         {reason_for(refusal)}
