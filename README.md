@@ -25,6 +25,8 @@ It's written in Stet, whose pages are experimental. It has been tried only in Ch
   Then drag a handle to bend it, or anywhere else to move it, and watch the score. A small handle
   makes a new corner. Paper and Repeat change it, Remove or Delete takes it away, and Done or Escape
   puts it down.
+- **Larger** (+ or =) and **Smaller** (-) resize the whole picked guide about the middle of the panel,
+  by about a twentieth for each press.
 - The arrows move a picked guide two cells, or half a cell with Shift. Space steps through its
   handles, for the arrows to move, and then back to the whole guide.
 - Any change can be undone until you leave the panel, or another tab changes it.

@@ -22,8 +22,9 @@ pub view Help(commands: [Command<Shortcut>], on.close) {
       </li>
       <li>
         <strong>"Adjust a guide by pressing its small picture. "</strong>
-        "Drag a handle to bend it, or anywhere else to move it. Paper and Repeat change it, Remove "
-        "takes it away, and Done puts it down."
+        "Drag a handle to bend it, or anywhere else to move it. Larger and Smaller resize it about "
+        "the middle of the panel, Paper and Repeat change it, Remove takes it away, and Done puts it "
+        "down."
       </li>
       <li>
         <strong>"The judges count the right cells. "</strong>
@@ -35,7 +36,8 @@ pub view Help(commands: [Command<Shortcut>], on.close) {
       "Hold Shift as you drag for a straight line. To draw without a pointer, tab to the panel and "
       "move with the arrows. Space pins a corner, and Enter ends the guide. "
       "The arrows move a picked guide two cells, or half a cell with Shift. Space steps through its "
-      "handles, and the arrows then move the marked one."
+      "handles, and the arrows then move the marked one. + or = makes the whole guide larger, and - "
+      "makes it smaller."
     </p>
     <shortcuts.Sheet commands={commands}/>
     <button class="primary" on.click={on.close()}>"Back to the panel"</button>

@@ -97,4 +97,6 @@ test "the advice and the help teach adjusting" {
 
   tab.click("How to play")
   expect tab.has_text(css(".help"), "Adjust a guide by pressing its small picture.")
+  expect tab.has_text(css(".help"), "Larger and Smaller resize it")
+  expect tab.has_text(css(".help"), "+ or = makes the whole guide larger, and - makes it smaller.")
 }
