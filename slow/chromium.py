@@ -78,6 +78,15 @@ class Tab:
             self.call("Input.dispatchMouseEvent", type=step, button="left", clickCount=1,
                       x=box["x"] + box["width"] * x / 100, y=box["y"] + box["height"] * y / 100)
 
+    def tap(self, selector, times):
+        """The taps are all in one spot, and a twentieth of a second apart."""
+        box = self.evaluate(f"document.querySelector('{selector}').getBoundingClientRect().toJSON()")
+        finger = dict(x=box["x"] + box["width"] / 2, y=box["y"] + box["height"] / 2)
+        for _ in range(times):
+            self.call("Input.dispatchTouchEvent", type="touchStart", touchPoints=[finger])
+            self.call("Input.dispatchTouchEvent", type="touchEnd", touchPoints=[])
+            time.sleep(0.05)
+
     def press(self, *keys):
         for key in keys:
             for step in ("keyDown", "keyUp"):

@@ -92,6 +92,35 @@ class RealBrowser(unittest.TestCase):
         laid = tab.evaluate("document.querySelector('.slots path').getAttribute('d')")
         self.assertEqual(laid.split("h")[0], "M50.0,50.0 50.0,52.0 48.0,52.0")
 
+    def test_quick_taps_all_count_on_smaller_and_count_once_on_remove(self):
+        tab = Tab(self.browser, self.panel)
+        for x in (10, 20):
+            tab.click(".drawing", x, 50)
+        tab.call("Emulation.setDeviceMetricsOverride", width=390, height=1100, deviceScaleFactor=1,
+                 mobile=True)
+        tab.call("Emulation.setTouchEmulationEnabled", enabled=True)
+        for selector, times in ((".slots > *", 1), (".picked-buttons > :nth-child(2)", 5)):
+            time.sleep(1)
+            tab.tap(selector, times)
+        time.sleep(1)
+        self.assertEqual(tab.evaluate("document.querySelector('.handle').cx.baseVal.value"), 18.5)
+        tab.tap(".picked-buttons > :nth-child(3)", 3)
+        time.sleep(1)
+        self.assertEqual(tab.text(".guides h2"), "Guides 1 of 8")
+        self.assertEqual(tab.text(".papers span"), "Red")
+
+    def test_the_keys_that_zoom_are_left_to_the_browser(self):
+        listen = "window.heard = []; addEventListener('keydown', event => heard.push(event), true)"
+        tab = Tab(self.browser, self.panel, prelude=listen)
+        for selector in (".drawing", ".slots > *"):
+            tab.click(selector, 20, 50)
+        control, command, shift = 2, 4, 8
+        for modifiers in (control, command, control + shift, command + shift, 0):
+            for key in "+=-":
+                tab.call("Input.dispatchKeyEvent", type="keyDown", key=key, modifiers=modifiers)
+        self.assertEqual(tab.evaluate("heard.map(event => event.defaultPrevented)"),
+                         [False] * 12 + [True] * 3)
+
     def test_the_drums_sound_after_any_press_however_the_parade_was_reached(self):
         Tab(self.browser, self.panel).click(".drawing")
         ways = {

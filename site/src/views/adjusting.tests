@@ -168,7 +168,7 @@ test "a drag is dropped by a change that this tab only learns of as it's let go"
   expect saved_strokes(tab) == first_try()[1..]
 }
 
-type Act = pick | move | bend | dropped_drag | mark | arrow | paper | repeat | undo | redo
+type Act = pick | move | bend | dropped_drag | mark | arrow | resize | paper | repeat | undo | redo
 
 fn perform(tab: BrowserTab, act: Act, edit rng: random.Rng) {
   from = (1.0 + 98.0 * rng.float(), 60.0)
@@ -189,6 +189,11 @@ fn perform(tab: BrowserTab, act: Act, edit rng: random.Rng) {
     }
     :mark => for _ in 0..=choice { tab.press_in(board(), "space") }
     :arrow => tab.press_in(board(), ["left", "up", "shift+right", "shift+down"][choice])
+    :resize => if choice < 2 {
+      tab.click(["Larger", "Smaller"][choice])
+    } else {
+      tab.press(["+", "-"][choice - 2])
+    }
     :paper => tab.press("{choice + 1}")
     :repeat => tab.click(["Mirror", "Mirror both ways", "Five turns", "Eight turns"][choice])
     :undo => tab.press("ctrl+z")

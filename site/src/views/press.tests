@@ -1,6 +1,8 @@
 // However a hand presses a guide's picture, Remove or Done, that's all that it presses.
 import test_tabs { BrowserTab, wait }
-import ../helpers { TestClock, board, choices, open_laid, papers_laid, picked, picture, tap_about }
+import ../helpers {
+  TestClock, board, choices, corners_shown, open_laid, papers_laid, picked, picture, tap_about,
+}
 import ../rules/helpers as points { at }
 import ../rules/paper { Paper }
 import ../rules/stroke { Stroke }
@@ -87,6 +89,24 @@ test "on a phone, the rest of a double tap does nothing to whatever comes under 
     expect papers_laid(tab).join(" ") == "Red Red Red Red Red Red Red"
     tab.click("Undo")
   }
+}
+
+test "the rest of a double tap on a picture doesn't press Larger, but the taps after a pause do" {
+  set_time_limit(120s)
+  tab = open_with(Paper.all[..2])
+  tab.resize(375, 600)
+  tab.click(picture(2))
+  larger = tab.bounding_box("Larger")
+  tab.click("Done")
+  tab.scroll_by(board(), 0, tab.bounding_box(picture(2)).y - larger.y)
+  wait(1s)
+  pressed = tab.bounding_box(picture(2))
+  tap_about(tab, picture(2), [-10, -10], 100ms)
+  expect (tab.bounding_box("Larger").y - pressed.y).abs() < 10.0
+  expect corners_shown(tab) == "10,50"
+  wait(1s)
+  tap_about(tab, "Larger", [0, 0], 100ms)
+  expect corners_shown(tab) == "6,50"
 }
 
 test "presses of any kind that are a second apart each remove a guide" {

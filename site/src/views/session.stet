@@ -49,7 +49,8 @@ pub helper session(project: Project) {
   // This is true while a drag's moves come too fast for the fringe to be painted at each.
   pub var is_sweeping = false
 
-  // This is why the latest bend or Larger was held back. It outlasts a drag, so that it can be read.
+  // This is why the latest bend or Larger was held back. It outlasts a drag, so that it can be
+  // read.
   pub var refusal: Refusal? = none
 
   // The arrows move this handle, or else the whole guide.
