@@ -11,7 +11,7 @@ It's written in Stet, whose pages are experimental. It has been tried only in Ch
     stet prove --thorough             # proves the claims
     stet test --thorough --scripts    # runs the tests (needs Chromium)
     slow/designs-in-js.sh             # checks the designs in JavaScript too
-    slow/real-browser.py              # tries a killed browser, a busy tab and the drums
+    slow/real-browser.py              # tries a killed browser, a busy tab, quick taps and the drums
     stet release                      # writes the site to site/dist
 
 ## How to play
@@ -164,6 +164,10 @@ The brief leaves some things open, and they're settled like this:
 - A move shifts every corner equally, by the amount asked or until one meets the edge, across and down
   separately. A bend moves or makes just one corner. No drag changes a paper or a repeat, and only one
   by a handle changes a shape.
+- Larger and Smaller keep the paper, the repeat and every corner, and put each corner where the rule
+  above says. Smaller restores exactly any stroke that Larger gave, never fails, and lengthens no run.
+  The edge stops Larger just when a corner is within two cells of one. When the 500 cells stop it is
+  only tested.
 - Pinning, dragging and pulling straight never change an unfinished line up to its last pinned corner.
   That the page holds on to the line is only tested.
 - The score is the number of cells whose color is the design's. It's 10,000 just when all of them are.
@@ -182,9 +186,11 @@ The brief leaves some things open, and they're settled like this:
 - How a drag or the keys make a stroke, and that the repeats shown meanwhile are those that get laid.
 - That a line waits, through every button but Undo, and through mixed errands.
 - That one press picks or removes one guide, for nine ways of pressing with a mouse, a finger and the
-  keys.
+  keys. Those tests set the time of each tap, and only slow/real-browser.py uses the browser's own.
 - Where the handles are, which handle or copy a press takes, how far a drag asks to go, and when a
   bend is refused.
+- That each press of Larger or Smaller counts once, and that the buttons stay put, on six screens.
+  Only slow/real-browser.py taps them quickly in real time, or sees that the browser gets its zoom keys.
 - That a dropped drag leaves no trace, and what puts a guide down. One run of 120 mixed acts on the
   page is compared with a plain list of versions, each laid afresh.
 - Long runs of changes, Undo and Redo, against a plain list of versions.
@@ -204,8 +210,9 @@ The brief leaves some things open, and they're settled like this:
 Nobody has listened to the drums. slow/real-browser.py checks that they sound, and aren't clipped.
 Speed was measured only without a GPU, where the parade ran at about 15 frames a second, nearly all
 of it spent filling pixels. With eight of the longest scribbles, each turned eight times, removing a
-guide took about a second and a half, an arrow up to a second, and each move of a drag a tenth. With
-eight guides of 15 corners, each turned six times, a drag ran at 60 moves a second, or 30 with Misses.
+guide took about a second and a half, an arrow up to a second, Larger or Smaller about half of one,
+and each move of a drag a tenth. With eight guides of 15 corners, each turned six times, a drag ran
+at 60 moves a second, or 30 with Misses.
 
 ## The code
 
