@@ -140,40 +140,45 @@ The brief leaves some things open, and they're settled like this:
 
 ### What's proved
 
-`stet prove` shows these for all inputs. They're about calls that return.
+`stet prove` shows these for all inputs. They're about the game's rules, and not the page. It's only
+tested that each press, key or drag reaches the right rule, once and for the right guide, and that
+the answer is shown and saved. Nor do the proofs rule out a crash or a hang.
 
 - From the first guide on, each of the 10,000 cells belongs to exactly one guide, and has its color.
-  No spot on any guide is nearer to the cell's middle, and all of every earlier guide is farther. The
-  distance used is the true distance from a point to a segment.
-- A guide that runs through the middle of a cell loses it only to an earlier one that does too, and a
-  new guide changes no cell but those that it takes. The same guides always give the same colors.
-- A guide has its stroke's paper, every run of the stroke just where it was drawn, every repeat of
-  those, and nothing else. The turns are evenly spaced, and a mirror image is exact. A turned corner
-  is the nearest point, with halfway settled as above. That's by a table of sines and cosines, which
-  is only tested.
-- After any adding, adjusting, removing, clearing, undoing or redoing, the panel is fringed from just
-  the strokes that remain, in their order. A stroke is added unless there are eight already.
-- Undo takes back the change that was just made, and Undo and Redo take each other back. With no step
-  to take, as on a panel that has just been opened, they leave the strokes alone. Going back several
-  steps is only tested.
-- Replacing a guide's stroke changes no other, keeps its place, and is one step. If the stroke is the
-  same, nothing changes, not even Redo. That the page replaces the picked one, once for each
-  adjustment, is only tested.
-- The panel that's worked out during a drag has the colors of any with the strokes that letting go
-  would give, whether that was adjusted or laid afresh.
+  That's the guide nearest to the cell's middle, by true distance, and the earliest in a tie.
+- A guide that runs through the middle of a cell loses it only to an earlier one that does too. A new
+  guide changes no cell but those that it takes. The same guides, in the same order, always give the
+  same colors.
+- A guide has its stroke's paper. It's the stroke, just where that lies, with all of its repeats and
+  nothing else. The turns are evenly spaced, and a mirror image is exact. A turned corner is rounded
+  to the nearest half cell, with halfway settled as above. The table of sines and cosines that turns
+  it is only tested.
+- After any adding, adjusting, removing, clearing, undoing or redoing, the colors come from just the
+  strokes that remain, in their order. A stroke is added unless there are eight already.
+- Undo takes back the latest change to the guides, and Undo and Redo take each other back. With no
+  step to take, as on a panel that has just been opened, they leave the guides alone. Going back
+  several steps is only tested, and so is dropping a drag or a waiting line first.
+- Adjusting a guide changes no other, and keeps its place in ties. One Undo takes it back. If the
+  guide ends up as it was, nothing changes, and Redo is kept.
+- The colors that are worked out during a drag are those that letting go would give, and those of the
+  same strokes laid afresh.
 - A move shifts every corner equally, by the amount asked or until one meets the edge, across and down
-  separately. A bend moves or makes just one corner. No drag changes a paper or a repeat, and only one
-  by a handle changes a shape.
-- Larger and Smaller keep the paper, the repeat and every corner, and put each corner where the rule
-  above says. Smaller restores exactly any stroke that Larger gave, never fails, and lengthens no run.
-  The edge stops Larger just when a corner is within two cells of one. When the 500 cells stop it is
-  only tested.
-- Pinning, dragging and pulling straight never change an unfinished line up to its last pinned corner.
-  That the page holds on to the line is only tested.
+  separately. A bend moves or makes just one corner. No drag changes a paper or a repeat, and only
+  dragging a handle changes a shape.
+- Larger and Smaller keep the paper, the repeat and every corner. They take each corner to 21/20 or
+  20/21 of its distance from the middle, rounded as above.
+- Smaller, straight after Larger has changed a guide, gives back just the guide that there was before.
+  The other way round isn't always exact. Smaller is never refused, and never lengthens a guide.
+- Larger is refused if a corner is within two cells of an edge. That it goes ahead otherwise, unless
+  the stroke would grow past 500 cells, is only tested. So is when a bend is refused.
+- Adding to an unfinished line, by the keys or a drag, never changes it up to its last pinned corner.
+  Tidying it when it's laid may, and that's only tested.
 - The score is the number of cells whose color is the design's. It's 10,000 just when all of them are.
   The ribbon is the highest that the score reaches, and the next is the lowest that it doesn't.
-- In every design, the designer's own strokes score 10,000. That a player can lay them is only tested.
-- The painter is handed each cell's own paper, for its backing and its tuft. Painting is only tested.
+- In every design, the designer's own strokes, in their order, score 10,000. That a player can lay
+  them is only tested.
+- Each cell's backing, and each tuft that grows from it, is given that cell's paper. Painting them is
+  only tested.
 
 ### What's only tested
 
