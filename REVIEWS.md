@@ -74,3 +74,78 @@ These follow the tickets or README.md, so I don't count them as bugs. I saw each
 5. **Should a click on Larger leave the keys with the panel?** Mark a corner with Space, and click
    Larger. The page still says "The arrows move corner 2. Space steps on." But the arrows don't move it,
    and Space presses Larger again, until the panel has the focus back.
+
+## 2027-01-09, a second look, at b8b221c
+
+I found two more bugs, both of which save a guide that the player didn't draw, and no wrong score. The
+code is the same as above, so bugs 1 and 2 stand, and the numbers go on from there.
+
+### What I tried
+
+It was all on the built site in Chromium, with simulated touch and no GPU. Nobody has yet listened to
+the drums.
+
+- Double clicks and taps on the buttons that open a screen or close the help, on eight screen sizes.
+- Curves drawn in real time, at 120 moves a second, while the page was idle and while it was busy.
+- 8,640 random acts that overlapped: a mouse, two fingers, held keys, buttons, resizing and the parade,
+  on Nos. 1, 2, 7 and 9. There was no error and no stuck drag. After each run of 90, the guides, the
+  score and every pixel of the board's canvases were the same as after a reload.
+- All 999 designs. No two are the same, each paper has 30 cells or more, and none wins a ribbon alone.
+- The painting, by eye: ties, crossing cords, repeats past the edge, the dancer and the saved picture.
+- The drums, by counting their notes. They stop when hushed or left, and never play twice over.
+- Blocked storage, coming Back to a page that another tab has changed, a handle that's let go outside
+  the panel, and drags on phones from 280 pixels wide and with large text. All of those held.
+
+### Bug 3: a double press that opens the panel also draws on it
+
+**Input.** On a touch screen of 390 by 664, lay the first try and go to All panels. Scroll to the foot,
+and double-tap "Carry on with No. 1", with 0.12 seconds between the taps.
+
+**Right answer.** No. 1 opens as it was left, with four guides and 7,290. The player pressed a button,
+and hadn't yet seen the panel. README.md's rule for double presses names only a picture, Remove and
+Done. But the ticket in 21a2e3f says that "a slip of the hand shouldn't cost a player's work".
+
+**What it did.** It opens with a fifth guide, a Red dot at (50, 45), scores 7,231, and saves that with no
+message. Undo takes it back, but only until a reload or leaving the panel. After that it takes Remove.
+
+On that phone, scrolled to the foot, these do it too:
+
+- Keep working, in the parade. A perfect No. 1 drops from 10,000 to 9,533, and is still so after a reload.
+- No. 1's picture in the gallery, which gives 6,989.
+- Next panel, in the parade. No. 2 has never been played, and opens with a Gold dot.
+
+With a mouse at 1366 by 768, open the help over the first try, scroll down, and double-click "Back to the
+panel". That lays a Red dot at (47.5, 98), for 6,992, and wipes Redo. If a line was waiting, pinned at
+(50, 50) and (50, 30), it's laid with a third corner at (47.5, 98), for 5,424. Undo then takes away the
+whole line, so it can't be had back as it was, though README.md says that it waits through the help.
+A double click beside the help, on the dimmed panel, lays a dot too.
+
+### Bug 4: a curve that's drawn just after a change loses part of its shape
+
+**Input.** With a mouse at 1366 by 768, open the free panel with seven long scribbles, each of 120
+corners and about 480 cells, with Eight turns. Lay an eighth guide, and let it grow. Click Undo, and 0.3
+seconds later draw a ring of radius 35 about the middle, clockwise from (50, 15), taking one second.
+
+**Right answer.** The ring, however late it shows. After a pause of five seconds the same moves give 33
+corners, and stay within 0.3 cells of it. README.md says that a stroke is only tidied. Its limits say that
+a change keeps a tab busy, but not that drawing is lost meanwhile.
+
+**What it did.** In three tries it laid and saved five or six corners, 22 to 35 cells off the ring, with
+no message. One ran from (50, 15) straight down to (50, 85), so the ring's whole right half was gone.
+The browser had passed on all 120 positions each time.
+
+It's milder with less on the panel. With three scribbles the ring is 5 or 6 cells off. On a bare free
+panel, draw a ring of radius 15, and then this one 0.3 seconds later. It's 1 to 2 cells off at 1920 by
+1080, and 2 to 3 at 1440 by 800 with double pixels. On a phone with its processor slowed four times, it
+was 10 off. These figures depend on the machine, and a GPU may lessen them.
+
+### For the owner to decide
+
+6. **Should a double tap that slips move the guide that it picked?** At 390 by 664, scroll the first try
+   to the foot, and double-tap Gold's picture, letting the second tap slide 8 pixels. The panel has come
+   under the finger, so Gold moves two cells, and 7,313 is saved. README.md says that the rest of a double
+   press does nothing, but also that a press which goes 6 pixels is no tap.
+7. **Should Backspace remove the picked guide?** The help says Delete. The key that a Mac labels "delete"
+   sends Backspace, which does nothing, even when the browser says that it's on a Mac.
+8. **Should the papers keep their colors in high contrast?** With forced colors, as Windows has, every
+   paper but the chosen one is an empty box with no name. They still work when pressed.
