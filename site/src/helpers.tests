@@ -1,11 +1,12 @@
 // What the page tests have in common. Positions are in cells.
 import json
-import test_tabs { BrowserTab, TestFile, becomes_true, css, open_tab, wait }
+import test_tabs { BrowserTab, TestFile, becomes_true, css, open_blank_tab, open_tab, wait }
 import ./art/color { Color, color_of }
 import ./designs/design { Number, numbered }
 import ./rules/helpers as points { through }
 import ./rules/paper { Paper }
 import ./rules/stroke { Stroke }
+import ./rules/vector { Vector, xy }
 import ./views/press { PressClock }
 import ./views/saved { Saved }
 
@@ -15,6 +16,15 @@ pub fn open_workshop(address: Str = "/?panel=1") -> BrowserTab {
   tab = open_tab(address)
   tab.set_frame_rate(4)
   wait(300ms)
+  tab
+}
+
+pub fn open_phone(address: Str) -> BrowserTab {
+  tab = open_blank_tab()
+  tab.add_touch_screen()
+  tab.visit(address)
+  tab.set_frame_rate(4)
+  tab.set_reduced_motion(true)
   tab
 }
 
@@ -73,6 +83,13 @@ pub fn open_laid(strokes: [Stroke]) -> BrowserTab {
   tab
 }
 
+pub fn first_try_on_phone(width: Int = 390, height: Int = 664) -> BrowserTab {
+  tab = open_phone("/?panel=1")
+  tab.resize(width, height)
+  store_strokes(tab, first_try())
+  tab
+}
+
 // The guides' small pictures are counted from 1.
 pub fn picture(number: Int) -> Text { css(".slots > :nth-child({number})") }
 
@@ -88,14 +105,42 @@ pub TestClock is PressClock {
 // Each tap is so many pixels right of the target's middle, and lands on whatever is there by then.
 pub fn tap_about(tab: BrowserTab, target: Str, strays: [F64], pause: Duration) {
   tab.hover(target)
-  box = tab.bounding_box(target)
+  spot = middle_of(tab, target)
   for stray in strays {
-    main = tab.bounding_box(css("main"))
-    (x, y) = (box.x + box.width / 2.0 + stray, box.y + box.height / 2.0)
-    tab.finger_down(css("main"), x - main.x, y - main.y)
-    tab.finger_up()
+    press_at(tab, :finger, spot + xy(stray, 0))
     wait(pause)
   }
+}
+
+// A spot is in pixels from the window's top left corner.
+pub fn middle_of(tab: BrowserTab, target: Str) -> Vector {
+  box = tab.bounding_box(target)
+  xy(box.x + box.width / 2.0, box.y + box.height / 2.0)
+}
+
+pub type Hand = finger | mouse
+
+// This lands on whatever is at the spot, and slides so many pixels to the right before it lifts.
+pub fn press_at(tab: BrowserTab, hand: Hand, spot: Vector, slide: F64 = 0.0) {
+  page = css("html")
+  box = tab.bounding_box(page)
+  (x, y) = (spot.x - box.x, spot.y - box.y)
+  if hand == :finger {
+    tab.finger_down(page, x, y)
+    if slide != 0.0 { tab.finger_move(page, x + slide, y) }
+    tab.finger_up()
+  } else {
+    tab.point_at(page, x, y)
+    tab.pointer_down()
+    if slide != 0.0 { tab.point_at(page, x + slide, y) }
+    tab.pointer_up()
+  }
+}
+
+// Scrolls the page so that the window's foot is this many pixels above the page's.
+pub fn scroll_to_foot(tab: BrowserTab, short_by: F64 = 0.0) {
+  tab.scroll_by(css("main"), 0, 3000)
+  if short_by > 0.0 { tab.scroll_by(css("main"), 0, -short_by) }
 }
 
 pub fn remove(tab: BrowserTab, number: Int) {

@@ -1,7 +1,7 @@
-import test_tabs { BrowserTab, css, open_blank_tab, wait }
+import test_tabs { css, wait }
 import ../designs/design { numbered }
 import ../helpers {
-  board, cells_shown, corners_shown, first_try, open_workshop, picture, scoring, store_strokes,
+  board, cells_shown, corners_shown, first_try, open_phone, open_workshop, picture, scoring, store_strokes,
   tap_about,
 }
 import ../rules/helpers as points { through }
@@ -38,15 +38,6 @@ test "on a phone, each screen opens at its top" {
     wait(300ms)
     expect tab.bounding_box(css("main")).y == 0.0
   }
-}
-
-fn open_phone(address: Str) -> BrowserTab {
-  tab = open_blank_tab()
-  tab.add_touch_screen()
-  tab.visit(address)
-  tab.set_frame_rate(4)
-  tab.set_reduced_motion(true)
-  tab
 }
 
 test "on a phone either way up, picking leaves the panel and its four buttons in view together" {

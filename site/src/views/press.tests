@@ -1,11 +1,15 @@
 // However a hand presses a guide's picture, Remove or Done, that's all that it presses.
+import json
 import test_tabs { BrowserTab, wait }
 import ../helpers {
-  TestClock, board, choices, corners_shown, open_laid, papers_laid, picked, picture, tap_about,
+  TestClock, board, cells_shown, choices, corners_shown, first_try, first_try_on_phone, middle_of,
+  open_laid, open_workshop, papers_laid, picked, picture, press_at, scoring, scroll_to_foot,
+  tap_about,
 }
 import ../rules/helpers as points { at }
 import ../rules/paper { Paper }
 import ../rules/stroke { Stroke }
+import ./saved { Saved }
 
 with test_tabs, PressClock = TestClock {}
 
@@ -132,4 +136,39 @@ test "presses on different controls all count, however fast" {
   way = each(Way.click, Way.tap, Way.enter_twice)
   for target in [picture(3), "Remove", picture(2), "Remove"] { press_by(tab, way, target) }
   expect papers_laid(tab) == ["Gold", "Pink", "Purple"]
+}
+
+// Larger will come up where Gold's picture is.
+fn open_over_larger() -> BrowserTab {
+  tab = first_try_on_phone()
+  scroll_to_foot(tab, short_by: 65)
+  tab
+}
+
+test "of four taps on Larger that follow a pick, only the first is dropped" {
+  set_time_limit(120s)
+  tab = open_over_larger()
+  spot = middle_of(tab, picture(2))
+  for _ in 0..5 {
+    press_at(tab, :finger, spot)
+    wait(400ms)
+  }
+
+  expect corners_shown(tab) == "53,37.5 54,6" and cells_shown(tab) == scoring(7200)
+}
+
+test "of four clicks on Larger just below the picture, only the first is dropped" {
+  set_time_limit(120s)
+  tab = open_workshop(address: "/?panel=free")
+  tab.set_reduced_motion(true)
+  tab.resize(1366, 700)
+  tab.store(:unsent, "panel-free", json.encode(Saved { strokes: first_try() }))
+  low = middle_of(tab, picture(2)) + xy(0, 12)
+  press_at(tab, :mouse, low)
+  for pause in [400ms, 400ms, 300ms, 300ms] {
+    wait(pause)
+    press_at(tab, :mouse, low + xy(0, 25))
+  }
+
+  expect corners_shown(tab) == "53,37.5 54,6"
 }
