@@ -1,8 +1,8 @@
 import test_tabs { css, wait }
 import ../designs/design { numbered }
 import ../helpers {
-  board, cells_shown, corners_shown, first_try, open_phone, open_workshop, picture, scoring, store_strokes,
-  tap_about,
+  board, cells_shown, corners_shown, first_try, open_phone, open_workshop, picture, scoring,
+  store_strokes, tap_about,
 }
 import ../rules/helpers as points { through }
 

@@ -2,10 +2,11 @@
 import json
 import test_tabs { BrowserTab, wait }
 import ../helpers {
-  TestClock, board, cells_shown, choices, corners_shown, first_try, first_try_on_phone, middle_of,
-  open_laid, open_workshop, papers_laid, picked, picture, press_at, scoring, scroll_to_foot,
-  tap_about,
+  Hand, TestClock, board, cells_shown, choices, corners_shown, first_try, first_try_on_phone,
+  middle_of, open_laid, open_workshop, papers_laid, picked, picture, press_at, saved_strokes,
+  scoring, scroll_to_foot, tap_about,
 }
+import ../rules/adjust { larger }
 import ../rules/helpers as points { at }
 import ../rules/paper { Paper }
 import ../rules/stroke { Stroke }
@@ -171,4 +172,29 @@ test "of four clicks on Larger just below the picture, only the first is dropped
   }
 
   expect corners_shown(tab) == "53,37.5 54,6"
+}
+
+// In milliseconds, the pauses before each press that follows the pick.
+const rhythms: List<List<Int>> = [
+  [100, 100, 100, 350, 50],
+  [250, 250, 250, 250, 250],
+  [550, 100, 550, 100],
+  [650, 50, 50],
+]
+
+test "in any rhythm, just the presses within 0.6 seconds of a pick are dropped" {
+  set_time_limit(300s)
+  tab = open_over_larger()
+  hand = each(Hand.finger, Hand.mouse)
+  pauses = rhythms[each(0..rhythms.size)]
+  spot = middle_of(tab, picture(2))
+  press_at(tab, hand, spot)
+  var elapsed = 0, gold = first_try()[1]
+  for pause in pauses {
+    wait(Duration.from_ms(pause))
+    press_at(tab, hand, spot)
+    elapsed += pause
+    if elapsed > 600 { gold = larger(gold) }
+    expect (elapsed, saved_strokes(tab)[1]) == (elapsed, gold)
+  }
 }
