@@ -84,9 +84,10 @@ The brief leaves some things open, and they're settled like this:
 - If another tab has taken the last place, ending a line lays nothing, however it was drawn. The page
   says that the panel is full, and the line waits, with its last corner, to be ended when there's room.
 - One press, single or double, removes one guide at most. After a press on a guide's picture, Remove
-  or Done, the rest of a double press does nothing to whatever it lands on. A click or a tap counts as
-  that if the browser says so, or if it comes within 0.6 seconds and 30 pixels of the last. Undo and
-  Redo take a step for every press.
+  or Done, the rest of a double press does nothing to whatever it lands on. That's any press within
+  0.6 seconds and 30 pixels of the press that counted, or one that the browser calls that press's
+  second click. A dropped press doesn't prolong the time, so a slow third tap is a press of its own.
+  Undo and Redo take a step for every press.
 - A numbered design never changes, since saved guides and best scores are measured against it.
 - Two tabs on one panel add to each other's guides. If a tab finds that it missed the other's work,
   it catches up, and drops any step but a new line, since that step was meant for what it showed.

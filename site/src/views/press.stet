@@ -27,26 +27,29 @@ fn press_of(event: MouseEvent) -> Press {
   Press { time, spot: xy(event.client_x, event.client_y), count: event.detail }
 }
 
-// A browser counts a mouse's clicks, but not always taps.
-fn Press.repeats(self, earlier: Press) -> Bool {
-  @count > 1
-    or (@time - earlier.time < longest_pause and (@spot - earlier.spot).length() < farthest_stray)
+// A browser's count goes on through a whole run, so it tells only of the press that comes next.
+fn Press.repeats(self, counted: Press, is_next: Bool) -> Bool {
+  (is_next and @count > 1)
+    or (@time - counted.time <= longest_pause and (@spot - counted.spot).length() <= farthest_stray)
 }
 
+// A press on a control that wasn't dropped. Its time and spot are those of letting go.
+data Counted { control: Element, lift: Press, presses_since: Int = 0 }
+
 pub view DoublePressGuard(would_draw: Bool) {
-  // The control is the one that was last clicked, if it takes single presses.
-  var control: Element? = none
+  var counted: Counted? = none
   var last_lift: Press? = none
   var is_stray = false
 
   // The same control can be pressed again, since picking twice does no harm.
   fn strays(event: MouseEvent) -> Bool {
-    (@control, @last_lift) is (some(control), some(lift))
-      and press_of(event).repeats(lift)
-      and not control.contains(event.target?.as<Node>())
+    @counted is some(counted)
+      and press_of(event).repeats(counted.lift, is_next: counted.presses_since == 1)
+      and not counted.control.contains(event.target?.as<Node>())
   }
 
   fn hear_pointer(event: MouseEvent) {
+    if edit @counted is some(counted) { counted.presses_since += 1 }
     @is_stray = strays(event)
     if @is_stray and would_draw { drop(event) }
   }
@@ -57,26 +60,21 @@ pub view DoublePressGuard(would_draw: Bool) {
     if @is_stray { drop(event) }
   }
 
-  fn hear_lift(event: MouseEvent) {
-    @last_lift = press_of(event)
-    if not @is_stray { @control = none }
-  }
-
   // A key's click has a count of 0, and never strays.
   fn hear_click(event: MouseEvent) {
     if event.detail == 0 {
-      @control = none
+      @counted = none
     } else if @is_stray {
       drop(event)
-    } else {
-      @control = event.target?.as<Element>()?.closest(".single-press")
+    } else if event.target?.as<Element>()?.closest(".single-press") is some(control) {
+      @counted = @last_lift.map(lift => Counted { control, lift })
     }
   }
 
   task listen {
     document.on_pointerdown(event => hear_pointer(event), capture: true)
     document.on_mousedown(event => hear_button(event), capture: true)
-    document.on_pointerup(event => hear_lift(event), capture: true)
+    document.on_pointerup(event => @last_lift = press_of(event), capture: true)
     document.on_click(event => hear_click(event), capture: true)
     await until false
   }

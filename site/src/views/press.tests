@@ -39,7 +39,7 @@ fn press_by(tab: BrowserTab, way: Way, target: Str) {
     :double_click => tab.double_click(target)
     :tap => tab.tap(target)
     :slow_double_tap => tap_about(tab, target, [0, 0], 500ms)
-    :triple_tap => tap_about(tab, target, [0, 3, -3], 400ms)
+    :triple_tap => tap_about(tab, target, [0, 3, -3], 250ms)
     :straying_double_tap => tap_about(tab, target, [-10, -30], 200ms)
     :enter_twice | :space_twice => {
       tab.focus(target)
@@ -125,10 +125,21 @@ test "presses of any kind that are a second apart each remove a guide" {
   expect papers_laid(tab) == ["Gold"]
 }
 
-test "a click that the browser calls a double is one, however slow" {
+test "a click that the browser calls the second is one, however slow, but a later one isn't" {
   first = Press { time: 0, spot: xy(0, 0), count: 1 }
-  expect Press { ..first, time: 900, count: 2 }.repeats(first)
-  expect not Press { ..first, time: 900 }.repeats(first)
+  expect Press { ..first, time: 900, count: 2 }.repeats(first, is_next: true)
+  expect not Press { ..first, time: 900 }.repeats(first, is_next: true)
+  for count in [2, 3] {
+    expect not Press { ..first, time: 900, count }.repeats(first, is_next: false)
+  }
+}
+
+test "a double press reaches just 0.6 seconds and 30 pixels" {
+  first = Press { time: 0, spot: xy(0, 0), count: 1 }
+  farthest = Press { time: 600, spot: xy(18, -24), count: 1 }
+  expect farthest.repeats(first, is_next: false)
+  expect not Press { ..farthest, time: 601 }.repeats(first, is_next: true)
+  expect not Press { ..farthest, spot: xy(19, -24) }.repeats(first, is_next: true)
 }
 
 test "presses on different controls all count, however fast" {
