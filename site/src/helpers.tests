@@ -122,7 +122,7 @@ pub type Hand = finger | mouse
 
 // This lands on whatever is at the spot, and slides so many pixels to the right before it lifts.
 pub fn press_at(tab: BrowserTab, hand: Hand, spot: Vector, slide: F64 = 0.0) {
-  page = css("html")
+  page = css(if tab.is_visible(css("dialog")) { "dialog" } else { "html" })
   box = tab.bounding_box(page)
   (x, y) = (spot.x - box.x, spot.y - box.y)
   if hand == :finger {
