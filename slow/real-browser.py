@@ -1,19 +1,17 @@
 #!/usr/bin/env python3
 """Tries the built site in ways that a page test can't, such as by killing the browser."""
-import functools
-import http.server
 import pathlib
 import subprocess
 import sys
 import tempfile
-import threading
 import time
 import unittest
 
-sys.dont_write_bytecode = True
-from chromium import Browser, Tab
-
 project = pathlib.Path(__file__).resolve().parent.parent
+
+sys.dont_write_bytecode = True
+sys.path.append(str(project / "test"))
+from support.chromium import Browser, Tab, serve
 
 # This keeps the loudest sample that the page has sent to the speakers, where 1 would be clipped.
 microphone = """
@@ -31,19 +29,11 @@ microphone = """
 """
 
 
-class QuietHandler(http.server.SimpleHTTPRequestHandler):
-    def log_message(self, *_):
-        pass
-
-
 class RealBrowser(unittest.TestCase):
     @classmethod
     def setUpClass(cls):
         subprocess.run(["stet", "build"], cwd=project, check=True)
-        handler = functools.partial(QuietHandler, directory=project / "site/tmp/site")
-        server = http.server.ThreadingHTTPServer(("127.0.0.1", 0), handler)
-        threading.Thread(target=server.serve_forever, daemon=True).start()
-        cls.panel = f"http://127.0.0.1:{server.server_port}/?panel=1"
+        cls.panel = serve(project / "site/tmp/site") + "/?panel=1"
 
     def setUp(self):
         profile = tempfile.TemporaryDirectory(ignore_cleanup_errors=True)

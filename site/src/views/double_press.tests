@@ -1,11 +1,11 @@
 // The rest of a double press doesn't reach what the first half has brought under the hand.
-import test_tabs { BrowserTab, css, role, wait }
+import test_tabs { BoundingBox, BrowserTab, css, role, wait }
 import ../helpers {
   TestClock, board, cells_shown, first_try, first_try_on_phone, middle_of, open_laid, picked,
-  picture, press_at, saved_strokes, scoring, scroll_to_foot, tap_about,
+  picture, press_at, saved_strokes, scoring, scroll_to_foot, store_strokes, tap_about,
 }
 import ../rules/helpers as points { through }
-import ../rules/vector { xy }
+import ../rules/vector { Vector, xy }
 import ./press { PressClock }
 
 with test_tabs, PressClock = TestClock {}
@@ -69,4 +69,66 @@ test "a double tap on a picture doesn't move the guide, even if it slides" {
   press_at(tab, :finger, spot, slide: 8)
   expect picked(tab) == "2, Gold" and cells_shown(tab) == scoring(7290)
   expect saved_strokes(tab) == first_try()
+}
+
+type Stage = welcome | parade | drawing | adjusting
+
+// There's a guide to undo in the workshop, so that Undo puts a picked one down.
+fn set_stage(tab: BrowserTab, stage: Stage) {
+  store_strokes(tab, first_try())
+  match stage {
+    :welcome => tab.visit("/")
+    :parade => tab.visit("/?panel=1&parade")
+    :drawing | :adjusting => {
+      tab.visit("/?panel=1")
+      tab.press_in(board(), "enter")
+      if stage == :adjusting { tab.press_in(picture(2), "enter") }
+    }
+  }
+}
+
+fn nearest_in(box: BoundingBox, spot: Vector) -> Vector {
+  xy(
+    spot.x.clamp(box.x + 3.0, box.x + box.width - 3.0),
+    spot.y.clamp(box.y + 3.0, box.y + box.height - 3.0),
+  )
+}
+
+fn view_of(tab: BrowserTab) -> (Text, Bool, Bool) {
+  (tab.address(), tab.is_visible(role(:dialog)), tab.is_visible("Done"))
+}
+
+test "no double press on any button or link reaches the panel, or what it has just brought up" {
+  set_time_limit(600s)
+  (width, height) = each((390, 664), (667, 375))
+  stage = Stage.all[each(0..Stage.all.size)]
+  tab = first_try_on_phone(width: width, height: height)
+  controls = css("a, .workshop button:enabled")
+  runs = css("[aria-label=Undo], h1 + [aria-label='Next panel']")
+  set_stage(tab, stage)
+  for index in 0..tab.count(controls) {
+    set_stage(tab, stage)
+    scroll_to_foot(tab)
+    top = tab.bounding_boxes(controls)[index].y
+    if top < 0.0 { scroll_to_foot(tab, short_by: -top) }
+    box = tab.bounding_boxes(controls)[index]
+    has_panel = tab.is_visible(board())
+    counts_each = has_panel and tab.bounding_boxes(runs).has(box)
+    spot = nearest_in(box, middle_of(tab, if has_panel { board() } else { css("main") }))
+    before = view_of(tab)
+    press_at(tab, :mouse, spot)
+
+    // The hand strays onto the panel if that's in reach.
+    onto = if tab.is_visible(board()) { nearest_in(tab.bounding_box(board()), spot) } else { spot }
+    is_in_reach = tab.is_visible(board()) and (onto - spot).length() < 29.0 and onto.y > 0.0
+    if not is_in_reach and (counts_each or view_of(tab) == before) { continue }
+    once = (tab.screen(), saved_strokes(tab))
+    press_at(
+      tab,
+      :mouse,
+      if is_in_reach { onto } else { spot },
+      slide: if is_in_reach { 8 } else { 0 },
+    )
+    expect (index, tab.screen(), saved_strokes(tab)) == (index, once.0, once.1)
+  }
 }

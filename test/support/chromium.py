@@ -1,10 +1,26 @@
-"""Drives a real Chromium through its debugging pipe, for real-browser.py."""
+"""Drives a real Chromium through its debugging pipe, for the scripts in test/ and slow/."""
 import fcntl
+import functools
+import http.server
 import json
 import os
 import signal
 import subprocess
+import threading
 import time
+
+
+class QuietHandler(http.server.SimpleHTTPRequestHandler):
+    def log_message(self, *_):
+        pass
+
+
+def serve(folder):
+    """Returns the address, which lasts until the script ends."""
+    handler = functools.partial(QuietHandler, directory=folder)
+    server = http.server.ThreadingHTTPServer(("127.0.0.1", 0), handler)
+    threading.Thread(target=server.serve_forever, daemon=True).start()
+    return f"http://127.0.0.1:{server.server_port}"
 
 
 class Browser:
@@ -35,10 +51,13 @@ class Browser:
         os.killpg(self.process.pid, signal.SIGKILL)
         self.process.wait()
 
-    def call(self, method, params, **envelope):
+    def send(self, method, params, **envelope):
         self.last_id += 1
         command = dict(envelope, id=self.last_id, method=method, params=params)
         os.write(self.commands, json.dumps(command).encode() + b"\0")
+
+    def call(self, method, params, **envelope):
+        self.send(method, params, **envelope)
         while True:
             while b"\0" not in self.unread:
                 received = os.read(self.replies, 65536)
@@ -60,6 +79,9 @@ class Tab:
         self.call("Page.enable")
         self.call("Page.addScriptToEvaluateOnNewDocument", source=prelude)
         self.call("Page.navigate", url=address)
+        self.settle()
+
+    def settle(self):
         time.sleep(3)
 
     def call(self, method, **params):

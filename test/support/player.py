@@ -1,0 +1,95 @@
+"""A player at the built site, whose hand keeps its own time however slow the machine is."""
+import json
+import os
+import tempfile
+import time
+import unittest
+
+from .chromium import Browser, Tab, serve
+
+site = serve(os.environ["SITE"])
+
+
+def stroke(paper, corners, fold="five"):
+    """The corners are in cells."""
+    return dict(paper=paper, fold=fold, points=[dict(x=round(2 * x), y=round(2 * y)) for x, y in corners])
+
+
+first_try = [
+    stroke("red", [(50, 50)]),
+    stroke("gold", [(53, 39), (54, 12)]),
+    stroke("aqua", [(58, 1.5), (95, 29.5)]),
+    stroke("blue", [(77, 15), (85, 15)]),
+]
+
+
+class Player(Tab):
+    """A spot is in pixels from the window's top left corner."""
+
+    def __init__(self, browser, panel, strokes, size, has_touch):
+        self.has_touch = has_touch
+        saved = json.dumps(json.dumps(dict(strokes=strokes)))
+        super().__init__(browser, f"{site}/?panel={panel}", f"localStorage['panel-{panel}'] = {saved}")
+        self.call("Emulation.setDeviceMetricsOverride", width=size[0], height=size[1],
+                  deviceScaleFactor=1, mobile=has_touch)
+        self.call("Emulation.setTouchEmulationEnabled", enabled=has_touch)
+        self.settle()
+
+    def settle(self):
+        """Waits until the page has dealt with all that the hand has done."""
+        deadline = time.time() + 60
+        while not self.evaluate("document.querySelector('main') != null"):
+            assert time.time() < deadline, "the page never came"
+            time.sleep(0.05)
+        for _ in range(3):
+            self.call("Runtime.evaluate", expression="new Promise(requestAnimationFrame)", awaitPromise=True)
+        self.now = time.time()
+
+    def pause(self, seconds):
+        self.now += seconds
+        time.sleep(max(0, self.now - time.time()))
+
+    def spot(self, selector, x=50, y=50):
+        """The position is in hundredths of the element's size."""
+        box = self.evaluate(f"document.querySelector({selector!r}).getBoundingClientRect().toJSON()")
+        return box["x"] + box["width"] * x / 100, box["y"] + box["height"] * y / 100
+
+    def act(self, step, spot, count=1):
+        """The step is down, move or up. Like a hand, this doesn't wait for the page."""
+        x, y = spot
+        if self.has_touch:
+            method = "Input.dispatchTouchEvent"
+            event = dict(type=dict(down="touchStart", move="touchMove", up="touchEnd")[step],
+                         touchPoints=[] if step == "up" else [dict(x=x, y=y)])
+        else:
+            method = "Input.dispatchMouseEvent"
+            event = dict(type=dict(down="mousePressed", move="mouseMoved", up="mouseReleased")[step],
+                         x=x, y=y, button="left", clickCount=0 if step == "move" else count)
+        event["timestamp"] = self.now
+
+        # Waiting for each reply would hold the hand back, so only letting go does.
+        (self.browser.call if step == "up" else self.browser.send)(method, event, **self.session)
+
+    def drag(self, spots, count=1, seconds=0):
+        """`count` is how many clicks in a row the browser makes it."""
+        self.act("down", spots[0], count)
+        for spot in spots[1:]:
+            self.pause(seconds / (len(spots) - 1))
+            self.act("move", spot)
+        self.act("up", spots[-1], count)
+
+    def guides(self):
+        """The corners of each guide's stroke, in cells, as its picture shows them."""
+        self.settle()
+        paths = self.evaluate("[...document.querySelectorAll('.slots path')].map(it => it.getAttribute('d'))")
+        return [[tuple(map(float, corner.split(","))) for corner in path[1:].split("h")[0].split()]
+                for path in paths]
+
+
+class PlayerTest(unittest.TestCase):
+    def open(self, panel=1, strokes=first_try, size=(1366, 768), has_touch=False):
+        profile = tempfile.TemporaryDirectory(ignore_cleanup_errors=True)
+        self.addCleanup(profile.cleanup)
+        browser = Browser(profile.name)
+        self.addCleanup(browser.kill)
+        return Player(browser, panel, strokes, size, has_touch)
