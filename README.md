@@ -44,6 +44,8 @@ each panel's guides and its best score in a parade, even if it's killed.
   tab busy for up to a second and a half, with the longest scribbles.
 - Undo ends at a reload or on leaving the panel, so Clear and then Next panel is final.
 - If the storage is full, there's only a notice, and what wasn't saved goes when the panel is left.
+- A browser numbers a finger's taps only once it has lifted, by when the panel has taken the tap. So
+  there, a finger's second tap is known only by the 0.6 seconds and 30 pixels.
 - An open parade may record a best score for what another tab draws, since the player did earn it.
 
 ## The rules that it keeps
@@ -83,11 +85,15 @@ The brief leaves some things open, and they're settled like this:
   it, with or without Shift, and a touch that's interrupted leaves it as it was.
 - If another tab has taken the last place, ending a line lays nothing, however it was drawn. The page
   says that the panel is full, and the line waits, with its last corner, to be ended when there's room.
-- One press, single or double, removes one guide at most. After a press on a guide's picture, Remove
-  or Done, the rest of a double press does nothing to whatever it lands on. That's any press within
-  0.6 seconds and 30 pixels of the press that counted, or one that the browser calls that press's
-  second click. A dropped press doesn't prolong the time, so a slow third tap is a press of its own.
-  Undo and Redo take a step for every press.
+- One press, single or double, removes one guide at most, and a press on a button or a link never also
+  draws on the panel or moves a guide.
+- The rest of a double press is any press within 0.6 seconds and 30 pixels of the press that counted,
+  or one that the browser calls that press's second click. A dropped press doesn't prolong the time,
+  so a slow third tap is a press of its own.
+- After a press that changes the screen, opens or closes the help, or is on a guide's picture, Remove,
+  Done or Clear, the rest of a double press does nothing, wherever it lands, even if it slides. After
+  any other button, it's dropped only on the panel and on Clear. Undo, Redo, Larger, Smaller and the
+  arrows between panels count every press of a run.
 - A numbered design never changes, since saved guides and best scores are measured against it.
 - Two tabs on one panel add to each other's guides. If a tab finds that it missed the other's work,
   it catches up, and drops any step but a new line, since that step was meant for what it showed.

@@ -46,8 +46,8 @@ pub helper adjuster(work: session) {
     work.let_go()
   }
 
-  pub fn interrupt(event: PointerEvent) {
-    if @pressed?.id != event.id { return }
+  pub fn interrupt(id: Int) {
+    if @pressed?.id != id { return }
     @pressed = none
     work.drop_drag()
   }

@@ -14,7 +14,7 @@ fn guides_shown(tab: BrowserTab) -> Text { tab.texts(css(".guides h2")).join("")
 
 table Door     | from: Str         | link: Str             | heading: Str     | guides: Int {
   carry_on     | "All panels"      | "Carry on with No. 1" | "No. 1 Starfish" | 4
-  gallery      | "All panels"      | "No. 1, Starfish 1"   | "No. 1 Starfish" | 4
+  gallery      | "All panels"      | "No. 1, Starfish"     | "No. 1 Starfish" | 4
   keep_working | "Join the parade" | "Keep working"        | "No. 1 Starfish" | 4
   next_panel   | "Join the parade" | "Next panel"          | "No. 2 Sunrise"  | 0
 }
@@ -71,20 +71,20 @@ test "a double tap on a picture doesn't move the guide, even if it slides" {
   expect saved_strokes(tab) == first_try()
 }
 
-type Stage = welcome | parade | drawing | adjusting
+table Stage | address: Str {
+  welcome   | "/"
+  parade    | "/?panel=1&parade"
+  drawing   | "/?panel=1"
+  adjusting | "/?panel=1"
+}
 
 // There's a guide to undo in the workshop, so that Undo puts a picked one down.
 fn set_stage(tab: BrowserTab, stage: Stage) {
-  store_strokes(tab, first_try())
-  match stage {
-    :welcome => tab.visit("/")
-    :parade => tab.visit("/?panel=1&parade")
-    :drawing | :adjusting => {
-      tab.visit("/?panel=1")
-      tab.press_in(board(), "enter")
-      if stage == :adjusting { tab.press_in(picture(2), "enter") }
-    }
-  }
+  if tab.is_visible(role(:dialog)) { tab.press("escape") }
+  if tab.address() != stage.address { tab.back() }
+  store_strokes(tab, first_try()[..2])
+  if stage is :drawing | :adjusting { tab.press_in(board(), "enter") }
+  if stage == :adjusting { tab.press_in(picture(2), "enter") }
 }
 
 fn nearest_in(box: BoundingBox, spot: Vector) -> Vector {
@@ -95,7 +95,7 @@ fn nearest_in(box: BoundingBox, spot: Vector) -> Vector {
 }
 
 fn view_of(tab: BrowserTab) -> (Text, Bool, Bool) {
-  (tab.address(), tab.is_visible(role(:dialog)), tab.is_visible("Done"))
+  (tab.address(), tab.is_visible(role(:dialog)), tab.is_visible(css(".picked-buttons")))
 }
 
 test "no double press on any button or link reaches the panel, or what it has just brought up" {
@@ -105,12 +105,13 @@ test "no double press on any button or link reaches the panel, or what it has ju
   tab = first_try_on_phone(width: width, height: height)
   controls = css("a, .workshop button:enabled")
   runs = css("[aria-label=Undo], h1 + [aria-label='Next panel']")
+  tab.visit(stage.address)
   set_stage(tab, stage)
   for index in 0..tab.count(controls) {
     set_stage(tab, stage)
-    scroll_to_foot(tab)
-    top = tab.bounding_boxes(controls)[index].y
-    if top < 0.0 { scroll_to_foot(tab, short_by: -top) }
+
+    // The control goes halfway down the window, which is where a panel would come.
+    tab.scroll_by(css("main"), 0, tab.bounding_boxes(controls)[index].y - F64(height / 2))
     box = tab.bounding_boxes(controls)[index]
     has_panel = tab.is_visible(board())
     counts_each = has_panel and tab.bounding_boxes(runs).has(box)

@@ -7,6 +7,7 @@ import ./cord { Cord }
 import ./input { arrow_move, position_of }
 import ./paths { stroke_path, svg_path }
 import ./picked { PickedGuide }
+import ./press as double_press
 import ./session { session }
 
 pub view DrawingLayer(work: session) {
@@ -17,6 +18,9 @@ pub view DrawingLayer(work: session) {
 
   // This is the line that was waiting when the pointer came down, if one was.
   var waiting: Trace? = none
+
+  // This pointer came down last. A slow second click is known for one only just after that.
+  var latest: Int? = none
 
   live is_adjusting = work.picked is not none
   live hand = adjuster(work)
@@ -77,7 +81,9 @@ pub view DrawingLayer(work: session) {
     @has_focus = false
   }
 
-  fn interrupt() {
+  fn interrupt(id: Int) {
+    @hand.interrupt(id)
+    if @drawer != id { return }
     @drawer = none
     work.restore_line(@waiting)
   }
@@ -90,13 +96,17 @@ pub view DrawingLayer(work: session) {
     role="application"
     tabindex="0"
     aria-label="Your panel"
-    on.pointerdown={if @is_adjusting { @hand.press(event) } else { press(event) }}
+    on.pointerdown={
+      @latest = event.id
+      if @is_adjusting { @hand.press(event) } else { press(event) }
+    }
+    on.mousedown={if double_press.is_stray and @latest is some(id) { interrupt(id) }}
     on.pointermove={if @is_adjusting { @hand.move(event) } else { move(event) }}
     on.pointerup={
       lift(event)
       @hand.lift(event)
     }
-    on.pointercancel={if @drawer == event.id { interrupt() } else { @hand.interrupt(event) }}
+    on.pointercancel={interrupt(event.id)}
     on.pointerleave={@tip = none}
     on.keydown={if @is_adjusting { @hand.press_key(event) } else { press_key(event) }}
     on.keyup={@hand.lift_key(event)}

@@ -1,12 +1,13 @@
 import test_tabs { css, wait }
 import ../designs/design { numbered }
 import ../helpers {
-  board, cells_shown, corners_shown, first_try, open_phone, open_workshop, picture, scoring,
-  store_strokes, tap_about,
+  TestClock, board, cells_shown, corners_shown, first_try, open_phone, open_workshop, picture,
+  scoring, store_strokes, tap_about,
 }
 import ../rules/helpers as points { through }
+import ./press { PressClock }
 
-with test_tabs
+with test_tabs, PressClock = TestClock {}
 
 test "every screen fits the width of a small phone" {
   set_time_limit(120s)
@@ -17,6 +18,7 @@ test "every screen fits the width of a small phone" {
   for step in ["Join the parade", "Keep working", "All panels", "Free panel"] {
     tab.click(step)
     expect not tab.overflows_horizontally(css("html, header, .billing"))
+    wait(1s)
   }
 }
 
@@ -35,7 +37,7 @@ test "on a phone, each screen opens at its top" {
   tab.tap(board())
   for step in ["Join the parade", "Keep working", "All panels", "Free panel"] {
     tab.click(step)
-    wait(300ms)
+    wait(1s)
     expect tab.bounding_box(css("main")).y == 0.0
   }
 }

@@ -32,11 +32,7 @@ pub view PickedButtons(work: session) {
   <div class="picked-buttons">
     <button on.click={work.make_larger()}><Icon name={icons.maximize_2}/>"Larger"</button>
     <button on.click={work.make_smaller()}><Icon name={icons.minimize_2}/>"Smaller"</button>
-    <button class="single-press" on.click={work.remove_picked()}>
-      <Icon name={icons.x}/>"Remove"
-    </button>
-    <button class="single-press" on.click={work.put_down()}>
-      <Icon name={icons.check}/>"Done"
-    </button>
+    <button on.click={work.remove_picked()}><Icon name={icons.x}/>"Remove"</button>
+    <button on.click={work.put_down()}><Icon name={icons.check}/>"Done"</button>
   </div>
 }

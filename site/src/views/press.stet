@@ -1,5 +1,5 @@
-// Picking a guide, removing it and putting it down all move things about, so the rest of a double
-// press could land on anything. This drops it, after a press on a control that's `.single-press`.
+// A press can change the screen or move things about, so the rest of a double press could land on
+// anything. This drops it, on every screen.
 import browser
 import ../rules/vector { Vector, xy }
 
@@ -36,28 +36,42 @@ fn Press.repeats(self, counted: Press, is_next: Bool) -> Bool {
 // A press on a control that wasn't dropped. Its time and spot are those of letting go.
 data Counted { control: Element, lift: Press, presses_since: Int = 0 }
 
-pub view DoublePressGuard(would_draw: Bool) {
+// Whether the rest of a double press on this control has to leave the target alone.
+fn spares(control: Element, target: Element) -> Bool {
+  // Each panel has arrows of its own, so a run of presses on one is known by its name.
+  is_run_on_arrow = target.closest(".neighbor") is some(arrow)
+    and arrow.get_attribute("aria-label") == control.get_attribute("aria-label")
+
+  // A control has gone if it changed the screen, closed the help or put a guide down.
+  has_moved_things = not control.is_connected or control.matches(".single-press")
+  (has_moved_things and not is_run_on_arrow) or target.closest("#panel, .clear") is not none
+}
+
+// This is true if the latest press is to do nothing.
+pub var is_stray = false
+
+pub view DoublePressGuard() {
   var counted: Counted? = none
   var last_lift: Press? = none
-  var is_stray = false
 
-  // The same control can be pressed again, since picking twice does no harm.
   fn strays(event: MouseEvent) -> Bool {
     @counted is some(counted)
       and press_of(event).repeats(counted.lift, is_next: counted.presses_since == 1)
-      and not counted.control.contains(event.target?.as<Node>())
+      and event.target?.as<Element>() is some(target)
+      and spares(counted.control, target)
   }
 
   fn hear_pointer(event: MouseEvent) {
     if edit @counted is some(counted) { counted.presses_since += 1 }
     @is_stray = strays(event)
-    if @is_stray and would_draw { drop(event) }
+    if @is_stray { event.stop_propagation() }
   }
 
-  // Only this event has the count, and it's the one that would move the focus.
+  // Only this event has the count, and it's the one that would move the focus. The panel has to
+  // hear it, since it may have begun to follow the pointer.
   fn hear_button(event: MouseEvent) {
     if event.detail > 1 and strays(event) { @is_stray = true }
-    if @is_stray { drop(event) }
+    if @is_stray { event.prevent_default() }
   }
 
   // A key's click has a count of 0, and never strays.
@@ -65,8 +79,9 @@ pub view DoublePressGuard(would_draw: Bool) {
     if event.detail == 0 {
       @counted = none
     } else if @is_stray {
-      drop(event)
-    } else if event.target?.as<Element>()?.closest(".single-press") is some(control) {
+      event.prevent_default()
+      event.stop_propagation()
+    } else if event.target?.as<Element>()?.closest("a, button, dialog") is some(control) {
       @counted = @last_lift.map(lift => Counted { control, lift })
     }
   }
@@ -78,9 +93,4 @@ pub view DoublePressGuard(would_draw: Bool) {
     document.on_click(event => hear_click(event), capture: true)
     await until false
   }
-}
-
-fn drop(event: MouseEvent) {
-  event.prevent_default()
-  event.stop_propagation()
 }

@@ -69,7 +69,12 @@ pub view GuideList(work: session) {
       <Tool label="Redo" disabled={not work.can_redo} on.click={work.change(:redo)}>
         <Icon name={icons.redo_2}/>
       </Tool>
-      <Tool label="Clear the panel" disabled={@strokes.is_empty()} on.click={work.change(:clear)}>
+      <Tool
+        label="Clear the panel"
+        class="clear single-press"
+        disabled={@strokes.is_empty()}
+        on.click={work.change(:clear)}
+      >
         <Icon name={icons.trash_2}/>
       </Tool>
     </header>

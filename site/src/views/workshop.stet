@@ -10,7 +10,6 @@ import ../rules/advice { adjusting_advice, advice, free_advice, reason_for }
 import ../rules/score { score }
 import ./board { Board }
 import ./picked { PickedButtons }
-import ./press { DoublePressGuard }
 import ./scoreboard { Scoreboard }
 import ./session { session }
 import ./tools { AidPicker, FoldPicker, GuideList, PaperPicker, Tool }
@@ -39,7 +38,6 @@ pub view Workshop(work: session) {
   }
 
   <main class="workshop" class.adjusting={work.picked is not none} on.keydown={press_key(event)}>
-    <DoublePressGuard would_draw={work.picked is none}/>
     <Heading design={work.design} on.help={@shows_help = true}/>
     if work.design is some(design) {
       <Scoreboard design={design} right={score(work.shown_panel, design.target)}/>
@@ -100,16 +98,22 @@ view Heading(design: Design?, on.help) {
       <h1>"Free panel"</h1>
     }
     <Link label="All panels" href="?"><Icon name={icons.layout_grid}/></Link>
-    <Tool label="How to play" on.click={on.help()}><Icon name={icons.circle_question_mark}/></Tool>
+    <Tool label="How to play" class="single-press" on.click={on.help()}>
+      <Icon name={icons.circle_question_mark}/>
+    </Tool>
   </header>
 }
 
 view Neighbors(number: Int) {
   if number > 1 {
-    <Link label="Previous panel" href="?panel={number - 1}"><Icon name={icons.chevron_left}/></Link>
+    <Link label="Previous panel" class="neighbor" href="?panel={number - 1}">
+      <Icon name={icons.chevron_left}/>
+    </Link>
   }
   if number < last_number {
-    <Link label="Next panel" href="?panel={number + 1}"><Icon name={icons.chevron_right}/></Link>
+    <Link label="Next panel" class="neighbor" href="?panel={number + 1}">
+      <Icon name={icons.chevron_right}/>
+    </Link>
   }
 }
 
