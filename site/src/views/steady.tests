@@ -1,0 +1,59 @@
+// Undo and Redo stay under the hand through a run of presses.
+import test_tabs { BrowserTab, css, wait }
+import ../helpers {
+  TestClock, cells_shown, draw, open_phone, papers_laid, picture, scoring, tap_about,
+}
+import ../rules/paper { Paper }
+import ./press { PressClock }
+
+with test_tabs, PressClock = TestClock {}
+
+// Scrolls just until the guides' pictures show, at the foot of the window.
+fn scroll_to_pictures(tab: BrowserTab, height: Int) {
+  box = tab.bounding_box(css(".slots"))
+  tab.scroll_by(css("main"), 0, box.y + box.height - F64(height))
+}
+
+// It's laid by hand, so that each guide can be undone.
+fn lay_first_try(width: Int, height: Int) -> BrowserTab {
+  tab = open_phone("/?panel=1")
+  draw(tab, :red, [(50, 50)])
+  draw(tab, :gold, [(53, 39), (54, 12)])
+  draw(tab, :aqua, [(58, 1.5), (95, 29.5)])
+  draw(tab, :blue, [(77, 15), (85, 15)])
+  tab.resize(width, height)
+  tab
+}
+
+fn enlarge_gold(tab: BrowserTab) {
+  for step in [picture(2), "Larger"] {
+    tab.tap(step)
+    wait(1s)
+  }
+}
+
+test "four taps on Undo take four steps, though the second puts a guide down" {
+  set_time_limit(120s)
+  tab = lay_first_try(412, 785)
+  for (paper, along) in [(Paper.red, 40.0), (:gold, 30.0), (:aqua, 20.0), (:blue, 70.0)] {
+    draw(tab, paper, [(along, along)])
+  }
+
+  expect cells_shown(tab) == scoring(6208)
+  enlarge_gold(tab)
+  scroll_to_pictures(tab, 785)
+  tap_about(tab, "Undo", [0, 0, 0, 0], 700ms)
+  expect (papers_laid(tab).size, cells_shown(tab)) == (5, scoring(6992))
+  tap_about(tab, "Redo", [0, 0, 0, 0], 700ms)
+  expect (papers_laid(tab).size, cells_shown(tab)) == (8, scoring(6205))
+}
+
+test "quick taps on Undo all count, on a phone either way up" {
+  set_time_limit(120s)
+  (width, height) = each((360, 640), (844, 390))
+  tab = lay_first_try(width, height)
+  enlarge_gold(tab)
+  scroll_to_pictures(tab, height)
+  tap_about(tab, "Undo", [0, 0, 0, 0], 300ms)
+  expect (papers_laid(tab).size, cells_shown(tab)) == (1, scoring(158))
+}
