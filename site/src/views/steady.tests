@@ -1,7 +1,8 @@
 // Undo and Redo stay under the hand through a run of presses.
 import test_tabs { BrowserTab, css, wait }
 import ../helpers {
-  TestClock, cells_shown, draw, open_phone, papers_laid, picture, scoring, tap_about,
+  TestClock, cells_shown, draw, middle_of, open_phone, papers_laid, picture, press_at, scoring,
+  tap_about,
 }
 import ../rules/paper { Paper }
 import ./press { PressClock }
@@ -56,4 +57,43 @@ test "quick taps on Undo all count, on a phone either way up" {
   scroll_to_pictures(tab, height)
   tap_about(tab, "Undo", [0, 0, 0, 0], 300ms)
   expect (papers_laid(tab).size, cells_shown(tab)) == (1, scoring(158))
+}
+
+// Where the page is scrolled to, as far as it can be, before a run.
+type Scroll = button_at_top | button_at_foot
+
+// The guide is picked by a key, so that no press is part of a double.
+fn press_twice_picked(tab: BrowserTab, button: Str, scroll: Scroll, height: Int) {
+  tab.press_in(picture(1), "enter")
+  box = tab.bounding_box(button)
+  wanted = if scroll == :button_at_top { 0.0 } else { F64(height) - box.height }
+  tab.scroll_by(css("main"), 0, box.y - wanted)
+  spot = middle_of(tab, button)
+  for _ in 0..2 {
+    press_at(tab, :mouse, spot)
+    wait(1s)
+    moved = middle_of(tab, button) - spot
+    expect (button, scroll, height, moved.length().floor()) == (button, scroll, height, 0.0)
+  }
+}
+
+const screens: List<(Int, Int)> = [
+  (320, 480), (390, 664), (430, 932), (768, 1024), (500, 1400), (568, 320), (667, 331), (844, 390),
+  (1366, 640), (1366, 768),
+]
+
+test "Undo and Redo stay put through every step, on any screen, however it's scrolled" {
+  set_time_limit(600s)
+  tab = lay_first_try(1280, 800)
+  scroll = each(Scroll.button_at_top, Scroll.button_at_foot)
+  for (width, height) in screens {
+    tab.resize(width, height)
+
+    // On the way, the guide's buttons go, and the goal and the advice change their length.
+    for _ in 0..2 { press_twice_picked(tab, "Undo", scroll, height) }
+    expect papers_laid(tab).is_empty()
+    for _ in 0..2 { tab.press("ctrl+shift+z") }
+    press_twice_picked(tab, "Redo", scroll, height)
+    expect cells_shown(tab) == scoring(7290) and not tab.overflows_horizontally(css("html"))
+  }
 }
