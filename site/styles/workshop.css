@@ -13,6 +13,14 @@
   padding: 1.25rem;
 }
 
+/* This hangs below the window's first screenful, so the page can be scrolled by its height. */
+.scroll-room {
+  position: absolute;
+  top: 100dvh;
+  left: 0;
+  width: 1px;
+}
+
 .workshop > header {
   grid-area: header;
   display: flex;
@@ -334,6 +342,11 @@ fieldset .tile[aria-pressed="true"],
   margin: -0.4rem 0 0.15rem;
 }
 
+/* Quick taps on Undo mustn't zoom the page. */
+.guides header button {
+  touch-action: manipulation;
+}
+
 .guides h2 {
   flex: 1;
 }
@@ -478,7 +491,7 @@ fieldset .tile[aria-pressed="true"],
 
 /* On a phone that's on its side, the guide's buttons go beside the panel, since there's no room below. */
 @media (max-height: 500px) and (orientation: landscape) {
-  .workshop.adjusting {
+  .workshop.side-by-side {
     --board: min(100dvh - 2.5rem, 48vw);
 
     grid-template:
@@ -490,16 +503,16 @@ fieldset .tile[aria-pressed="true"],
     padding: 1.25rem 1rem;
   }
 
-  .adjusting .board {
+  .side-by-side .board {
     position: sticky;
     top: 1.25rem;
   }
 
-  .adjusting .scoreboard {
+  .side-by-side .scoreboard {
     grid-template-columns: 30% 1fr;
   }
 
-  .adjusting .prompt {
+  .side-by-side .prompt {
     order: -2;
   }
 }

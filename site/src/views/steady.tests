@@ -1,8 +1,7 @@
 // Undo and Redo stay under the hand through a run of presses.
 import test_tabs { BrowserTab, css, wait }
 import ../helpers {
-  TestClock, cells_shown, draw, middle_of, open_phone, papers_laid, picture, press_at, scoring,
-  tap_about,
+  TestClock, cells_shown, draw, middle_of, open_phone, papers_laid, picture, scoring, tap_about,
 }
 import ../rules/paper { Paper }
 import ./press { PressClock }
@@ -68,9 +67,11 @@ fn press_twice_picked(tab: BrowserTab, button: Str, scroll: Scroll, height: Int)
   box = tab.bounding_box(button)
   wanted = if scroll == :button_at_top { 0.0 } else { F64(height) - box.height }
   tab.scroll_by(css("main"), 0, box.y - wanted)
+  tab.hover(button)
   spot = middle_of(tab, button)
   for _ in 0..2 {
-    press_at(tab, :mouse, spot)
+    tab.pointer_down()
+    tab.pointer_up()
     wait(1s)
     moved = middle_of(tab, button) - spot
     expect (button, scroll, height, moved.length().floor()) == (button, scroll, height, 0.0)
@@ -95,5 +96,26 @@ test "Undo and Redo stay put through every step, on any screen, however it's scr
     for _ in 0..2 { tab.press("ctrl+shift+z") }
     press_twice_picked(tab, "Redo", scroll, height)
     expect cells_shown(tab) == scoring(7290) and not tab.overflows_horizontally(css("html"))
+  }
+}
+
+test "the page is as it was before the run once a guide is picked, or the phone is turned" {
+  set_time_limit(120s)
+  (width, height) = each((667, 375), (500, 1400))
+  tab = lay_first_try(width, height)
+  before = tab.bounding_box(css("html")).height
+  for is_turned in [false, true] {
+    tab.press_in(picture(1), "enter")
+    for step in ["Undo", "Redo"] { tab.click(step) }
+    expect tab.bounding_box(css("html")).height != before
+    if is_turned {
+      tab.resize(height, width)
+      tab.resize(width, height)
+    } else {
+      tab.press_in(picture(1), "enter")
+      tab.press("escape")
+    }
+
+    expect tab.bounding_box(css("html")).height == before
   }
 }

@@ -5,6 +5,7 @@ import ../rules/stroke { Fold, Stroke }
 import ../rules/vector { xy }
 import ./paths { stroke_path, svg_path }
 import ./session { Aid, session }
+import ./steady { steadier }
 
 // Each way of repeating is pictured by what it does to this flick.
 const flick = [xy(60, 32), xy(61, 20), xy(67, 13), xy(76, 12)]
@@ -57,16 +58,16 @@ pub view AidPicker(work: session) {
   </fieldset>
 }
 
-pub view GuideList(work: session) {
+pub view GuideList(work: session, steady: steadier) {
   live strokes = work.bench.strokes
 
   <section class="guides" aria-label="Guides" tabindex="-1">
     <header>
       <h2>"Guides " <span>"{@strokes.size} of {most_guides}"</span></h2>
-      <Tool label="Undo" disabled={not work.can_undo} on.click={work.change(:undo)}>
+      <Tool label="Undo" disabled={not work.can_undo} on.click={steady.change(:undo)}>
         <Icon name={icons.undo_2}/>
       </Tool>
-      <Tool label="Redo" disabled={not work.can_redo} on.click={work.change(:redo)}>
+      <Tool label="Redo" disabled={not work.can_redo} on.click={steady.change(:redo)}>
         <Icon name={icons.redo_2}/>
       </Tool>
       <Tool
@@ -80,16 +81,17 @@ pub view GuideList(work: session) {
     </header>
     <div class="slots">
       for index, stroke in @strokes key index {
-        <GuideButton work={work} index={index} stroke={stroke}/>
+        <GuideButton work={work} steady={steady} index={index} stroke={stroke}/>
       }
       for _ in @strokes.size..most_guides { <span class="vacant"></span> }
     </div>
   </section>
 }
 
-view GuideButton(work: session, index: Size, stroke: Stroke) {
+view GuideButton(work: session, steady: steadier, index: Size, stroke: Stroke) {
   fn pick() {
     work.pick(index)
+    steady.release()
 
     // On a small screen the later of these matter more.
     for id in ["match", "prompt", "panel"] { Window.scroll_into_view(id) }

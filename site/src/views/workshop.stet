@@ -12,12 +12,14 @@ import ./board { Board }
 import ./picked { PickedButtons }
 import ./scoreboard { Scoreboard }
 import ./session { session }
+import ./steady { steadier }
 import ./tools { AidPicker, FoldPicker, GuideList, PaperPicker, Tool }
 
 pub view Workshop(work: session) {
   var shows_help = false
   var listener = shortcuts.Listener()
   live commands = commands_for(work)
+  live steady = steadier(work)
 
   // A tooltip that's showing would keep Escape from the shortcuts. One that's held counts once, or
   // it would go on to drop a waiting line.
@@ -37,7 +39,15 @@ pub view Workshop(work: session) {
     run(work, shortcut)
   }
 
-  <main class="workshop" class.adjusting={work.picked is not none} on.keydown={press_key(event)}>
+  <main
+    class="workshop"
+    class.adjusting={work.picked is not none}
+    class.side-by-side={work.picked is not none or @steady.keeps_layout}
+    style.margin-left="{@steady.margin.x}px"
+    style.margin-top="{@steady.margin.y}px"
+    on.keydown={press_key(event)}
+  >
+    <div class="scroll-room" style.height="{@steady.reach}px"></div>
     <Heading design={work.design} on.help={@shows_help = true}/>
     if work.design is some(design) {
       <Scoreboard design={design} right={score(work.shown_panel, design.target)}/>
@@ -46,7 +56,7 @@ pub view Workshop(work: session) {
     <div class="tools">
       <PaperPicker work={work}/>
       <FoldPicker work={work}/>
-      <GuideList work={work}/>
+      <GuideList work={work} steady={@steady}/>
       if work.design is not none { <AidPicker work={work}/> }
       <Prompt work={work}/>
       <button
