@@ -54,8 +54,13 @@ class Player(Tab):
         box = self.evaluate(f"document.querySelector({selector!r}).getBoundingClientRect().toJSON()")
         return box["x"] + box["width"] * x / 100, box["y"] + box["height"] * y / 100
 
-    def act(self, step, spot, count=1):
-        """The step is down, move or up. Like a hand, this doesn't wait for the page."""
+    def spots_of(self, positions):
+        """The positions are in cells of the panel."""
+        (left, top), (right, _) = self.spot(".drawing", 0, 0), self.spot(".drawing", 100, 0)
+        return [(left + x * (right - left) / 100, top + y * (right - left) / 100) for x, y in positions]
+
+    def act(self, step, spot, count=1, waits=False):
+        """The step is down, move or up. Like a hand, this needn't wait for the page to hear it."""
         x, y = spot
         if self.has_touch:
             method = "Input.dispatchTouchEvent"
@@ -66,9 +71,7 @@ class Player(Tab):
             event = dict(type=dict(down="mousePressed", move="mouseMoved", up="mouseReleased")[step],
                          x=x, y=y, button="left", clickCount=0 if step == "move" else count)
         event["timestamp"] = self.now
-
-        # Waiting for each reply would hold the hand back, so only letting go does.
-        (self.browser.call if step == "up" else self.browser.send)(method, event, **self.session)
+        (self.browser.call if waits else self.browser.send)(method, event, **self.session)
 
     def drag(self, spots, count=1, seconds=0):
         """`count` is how many clicks in a row the browser makes it."""
@@ -76,7 +79,7 @@ class Player(Tab):
         for spot in spots[1:]:
             self.pause(seconds / (len(spots) - 1))
             self.act("move", spot)
-        self.act("up", spots[-1], count)
+        self.act("up", spots[-1], count, waits=True)
 
     def guides(self):
         """The corners of each guide's stroke, in cells, as its picture shows them."""
