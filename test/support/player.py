@@ -49,6 +49,12 @@ class Player(Tab):
         self.now += seconds
         time.sleep(max(0, self.now - time.time()))
 
+    def freeze(self, seconds):
+        """Keeps the page busy from now on, while the hand goes on."""
+        spin = f"for (const end = Date.now() + {seconds * 1000}; Date.now() < end; );"
+        self.browser.send("Runtime.evaluate", dict(expression=spin), **self.session)
+        self.pause(0.1)
+
     def spot(self, selector, x=50, y=50):
         """The position is in hundredths of the element's size."""
         box = self.evaluate(f"document.querySelector({selector!r}).getBoundingClientRect().toJSON()")
