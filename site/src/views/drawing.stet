@@ -4,7 +4,7 @@ import ../rules/trace { Trace }
 import ../rules/vector { Vector, center, panel_size }
 import ./adjusting { adjuster }
 import ./cord { Cord }
-import ./input { arrow_move, position_of }
+import ./input { arrow_move, moves_of, position_of }
 import ./paths { stroke_path, svg_path }
 import ./picked { PickedGuide }
 import ./press as double_press
@@ -42,7 +42,8 @@ pub view DrawingLayer(work: session) {
 
   fn move(event: PointerEvent) {
     @tip = if event.touch { none } else { position_of(event) }
-    if @drawer == event.id { work.extend_line(position_of(event), event.shift) }
+    if @drawer != event.id { return }
+    for step in moves_of(event) { work.extend_line(step.position, step.has_shift) }
   }
 
   fn lift(event: PointerEvent) {
