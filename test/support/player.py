@@ -35,15 +35,16 @@ class Player(Tab):
         self.call("Emulation.setTouchEmulationEnabled", enabled=has_touch)
         self.settle()
 
-    def settle(self):
-        """Waits until the page has dealt with all that the hand has done."""
+    def settle(self, keeps_time=False):
+        """Waits until the page has dealt with all that the hand has done, which may count as a pause."""
         deadline = time.time() + 60
         while not self.evaluate("document.querySelector('main') != null"):
             assert time.time() < deadline, "the page never came"
             time.sleep(0.05)
         for _ in range(3):
             self.call("Runtime.evaluate", expression="new Promise(requestAnimationFrame)", awaitPromise=True)
-        self.now = time.time()
+        if not keeps_time:
+            self.now = time.time()
 
     def pause(self, seconds):
         self.now += seconds
@@ -53,7 +54,7 @@ class Player(Tab):
         """Keeps the page busy from now on, while the hand goes on."""
         spin = f"for (const end = Date.now() + {seconds * 1000}; Date.now() < end; );"
         self.browser.send("Runtime.evaluate", dict(expression=spin), **self.session)
-        self.pause(0.1)
+        time.sleep(0.1)
 
     def spot(self, selector, x=50, y=50):
         """The position is in hundredths of the element's size."""
@@ -79,13 +80,13 @@ class Player(Tab):
         event["timestamp"] = self.now
         (self.browser.call if waits else self.browser.send)(method, event, **self.session)
 
-    def drag(self, spots, count=1, seconds=0):
+    def drag(self, spots, count=1, seconds=0, waits=True):
         """`count` is how many clicks in a row the browser makes it."""
         self.act("down", spots[0], count)
         for spot in spots[1:]:
             self.pause(seconds / (len(spots) - 1))
             self.act("move", spot)
-        self.act("up", spots[-1], count, waits=True)
+        self.act("up", spots[-1], count, waits)
 
     def guides(self):
         """The corners of each guide's stroke, in cells, as its picture shows them."""
@@ -93,6 +94,9 @@ class Player(Tab):
         paths = self.evaluate("[...document.querySelectorAll('.slots path')].map(it => it.getAttribute('d'))")
         return [[tuple(map(float, corner.split(","))) for corner in path[1:].split("h")[0].split()]
                 for path in paths]
+
+    def papers(self):
+        return self.evaluate("[...document.querySelectorAll('.slots button')].map(it => it.ariaLabel)")
 
 
 class PlayerTest(unittest.TestCase):
