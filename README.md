@@ -68,7 +68,7 @@ The brief leaves some things open, and they're settled like this:
 - A stroke is tidied into straight runs between points that are half a cell apart at the finest, and
   its repeats are rounded to the same grid. That's the guide, and it's shown as a beaded cord.
 - The same moves lay or adjust a guide in the same way, however busy the page is and however late it
-  shows.
+  shows. Taps and drags take effect in the order that they were made.
 - Corners that are pinned with the keys aren't tidied, unless there are over 120 or a drag is added to
   them. So pinning a hint's corners gives just that guide, where dragging through them can leave a few
   dozen cells wrong.

@@ -6,7 +6,7 @@ import widgets/tooltips
 import ./designs/design { Number }
 import ./designs/project { Project }
 import ./views/parade { Parade }
-import ./views/press { DoublePressGuard, PressClock, Stamps }
+import ./views/press { PressClock, Stamps }
 import ./views/session { session }
 import ./views/welcome { Welcome }
 import ./views/workshop { Workshop }
@@ -24,7 +24,6 @@ view Page() {
   } else {
     <Welcome latest={Number.of(@latest.value)}/>
   }
-  <DoublePressGuard/>
   <tooltips.Tooltips/>
   <toasts.ToastList/>
 }

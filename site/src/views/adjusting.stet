@@ -1,7 +1,7 @@
 // Turns the pointer and the keys on the panel into adjustments of the picked guide.
 import ../rules/drag { Grip, as_drawn, grip_at }
 import ../rules/vector { Vector, panel_size }
-import ./input { arrow_move, moves_of, position_of }
+import ./input { arrow_move, position_of }
 import ./session { session }
 
 // In pixels, how far from a handle a press can take it, and how far a tap can wander.
@@ -33,11 +33,9 @@ pub helper adjuster(work: session) {
 
   pub fn move(event: PointerEvent) {
     if @pressed is some(pressed) and pressed.id == event.id {
-      for step in moves_of(event) {
-        offset = step.position - pressed.spot
-        if work.is_sweeping or offset.length() >= pressed.slack {
-          work.pull(offset, is_sweeping: true)
-        }
+      offset = position_of(event) - pressed.spot
+      if work.is_sweeping or offset.length() >= pressed.slack {
+        work.pull(offset, is_sweeping: true)
       }
     }
   }
@@ -48,8 +46,8 @@ pub helper adjuster(work: session) {
     work.let_go()
   }
 
-  pub fn interrupt(id: Int) {
-    if @pressed?.id != id { return }
+  pub fn interrupt(event: PointerEvent) {
+    if @pressed?.id != event.id { return }
     @pressed = none
     work.drop_drag()
   }

@@ -133,3 +133,12 @@ test "no double press on any button or link reaches the panel, or what it has ju
     expect (index, tab.screen(), saved_strokes(tab)) == (index, once.0, once.1)
   }
 }
+
+test "a line isn't left waiting for the click of a tap on a disabled button" {
+  set_time_limit(120s)
+  tab = first_try_on_phone(height: 1200)
+  press_at(tab, :finger, middle_of(tab, "Redo"))
+  press_at(tab, :finger, middle_of(tab, board()), slide: 40)
+  wait(400ms)
+  expect guides_shown(tab) == "Guides 5 of 8" and saved_strokes(tab)[4].points.size == 2
+}

@@ -4,10 +4,10 @@ import ../rules/trace { Trace }
 import ../rules/vector { Vector, center, panel_size }
 import ./adjusting { adjuster }
 import ./cord { Cord }
-import ./input { arrow_move, moves_of, position_of }
+import ./input { arrow_move, position_of }
 import ./paths { stroke_path, svg_path }
 import ./picked { PickedGuide }
-import ./press as double_press
+import ./pointer { Act, pointer_queue }
 import ./session { session }
 
 pub view DrawingLayer(work: session) {
@@ -19,11 +19,9 @@ pub view DrawingLayer(work: session) {
   // This is the line that was waiting when the pointer came down, if one was.
   var waiting: Trace? = none
 
-  // This pointer came down last. A slow second click is known for one only just after that.
-  var latest: Int? = none
-
   live is_adjusting = work.picked is not none
   live hand = adjuster(work)
+  live pointer = pointer_queue(on.act: follow(value))
 
   // A line that a pointer was drawing waits like any other, and the keys go on from its end.
   task stand_by {
@@ -31,6 +29,19 @@ pub view DrawingLayer(work: session) {
 
     @drawer = none
     @tip = none
+  }
+
+  fn follow(act: Act) {
+    event = act.event
+    match act.phase {
+      :down => if @is_adjusting { @hand.press(event) } else { press(event) }
+      :move => if @is_adjusting { @hand.move(event) } else { move(event) }
+      :up => {
+        lift(event)
+        @hand.lift(event)
+      }
+      :cancel => if @drawer == event.id { interrupt() } else { @hand.interrupt(event) }
+    }
   }
 
   fn press(event: PointerEvent) {
@@ -42,8 +53,7 @@ pub view DrawingLayer(work: session) {
 
   fn move(event: PointerEvent) {
     @tip = if event.touch { none } else { position_of(event) }
-    if @drawer != event.id { return }
-    for step in moves_of(event) { work.extend_line(step.position, step.has_shift) }
+    if @drawer == event.id { work.extend_line(position_of(event), event.shift) }
   }
 
   fn lift(event: PointerEvent) {
@@ -82,9 +92,7 @@ pub view DrawingLayer(work: session) {
     @has_focus = false
   }
 
-  fn interrupt(id: Int) {
-    @hand.interrupt(id)
-    if @drawer != id { return }
+  fn interrupt() {
     @drawer = none
     work.restore_line(@waiting)
   }
@@ -97,17 +105,11 @@ pub view DrawingLayer(work: session) {
     role="application"
     tabindex="0"
     aria-label="Your panel"
-    on.pointerdown={
-      @latest = event.id
-      if @is_adjusting { @hand.press(event) } else { press(event) }
-    }
-    on.mousedown={if double_press.is_stray and @latest is some(id) { interrupt(id) }}
-    on.pointermove={if @is_adjusting { @hand.move(event) } else { move(event) }}
-    on.pointerup={
-      lift(event)
-      @hand.lift(event)
-    }
-    on.pointercancel={interrupt(event.id)}
+    on.pointerdown={@pointer.hear(:down, event)}
+    on.mousedown={@pointer.hear_button(event)}
+    on.pointermove={@pointer.hear(:move, event)}
+    on.pointerup={@pointer.hear(:up, event)}
+    on.pointercancel={@pointer.hear(:cancel, event)}
     on.pointerleave={@tip = none}
     on.keydown={if @is_adjusting { @hand.press_key(event) } else { press_key(event) }}
     on.keyup={@hand.lift_key(event)}

@@ -1,5 +1,8 @@
 // A press can change the screen or move things about, so the rest of a double press could land on
 // anything. This drops it, on every screen.
+//
+// A busy page hears a tap's click only after all of the later touches. So each click is matched to
+// its own press, and the panel is told which taps are still to be heard.
 import browser
 import ../rules/vector { Vector, xy }
 
@@ -7,8 +10,8 @@ import ../rules/vector { Vector, xy }
 const longest_pause = 600.0
 const farthest_stray = 30.0
 
-// `count` is how many clicks in a row the browser makes it.
-data Press { time: F64, spot: Vector, count: Int }
+// Presses are numbered in the order that they come down.
+pub data Press { number: Int = 0, time: F64 = 0.0, spot: Vector = Vector {} }
 
 // When an event with this stamp happened. A test that chooses the pauses between taps fakes it.
 pub port PressClock {
@@ -22,19 +25,30 @@ pub Stamps is PressClock {
   fn time_of(self, stamp: F64) -> F64 { stamp }
 }
 
-fn press_of(event: MouseEvent) -> Press {
-  time = PressClock.time_of(event.time_stamp)
-  Press { time, spot: xy(event.client_x, event.client_y), count: event.detail }
-}
-
-// A browser's count goes on through a whole run, so it tells only of the press that comes next.
-fn Press.repeats(self, counted: Press, is_next: Bool) -> Bool {
-  (is_next and @count > 1)
+// `clicks` is how many in a row the browser makes it. That goes on through a whole run, so it tells
+// only of the press that comes next.
+fn Press.repeats(self, counted: Press, clicks: Int) -> Bool {
+  // A screen reader may click with no new press at all.
+  if @number == counted.number { return false }
+  (clicks > 1 and @number == counted.number + 1)
     or (@time - counted.time <= longest_pause and (@spot - counted.spot).length() <= farthest_stray)
 }
 
-// A press on a control that wasn't dropped. Its time and spot are those of letting go.
-data Counted { control: Element, lift: Press, presses_since: Int = 0 }
+// The last press on a control that wasn't dropped. Its time is that of letting go.
+data Counted { control: Element, press: Press }
+
+var counted: Counted? = none
+
+// These go back to the last one that was clicked, oldest first.
+var presses: List<Press> = []
+pub live latest = @presses.last() else Press {}
+
+// These are the taps off the panel whose clicks are still to come.
+pub var unheard: List<Press> = []
+
+pub fn repeats_counted(press: Press, clicks: Int = 1) -> Bool {
+  @counted is some(counted) and press.repeats(counted.press, clicks)
+}
 
 // Whether the rest of a double press on this control has to leave the target alone.
 fn spares(control: Element, target: Element) -> Bool {
@@ -47,50 +61,76 @@ fn spares(control: Element, target: Element) -> Bool {
   (has_moved_things and not is_run_on_arrow) or target.closest("#panel, .clear") is not none
 }
 
-// This is true if the latest press is to do nothing.
-pub var is_stray = false
+fn press_behind(event: MouseEvent) -> Press {
+  time = PressClock.time_of(event.time_stamp)
+  @presses.last_where(press => press.time <= time) else @latest
+}
 
-pub view DoublePressGuard() {
-  var counted: Counted? = none
-  var last_lift: Press? = none
+fn strays(event: MouseEvent) -> Bool {
+  (@counted, target_of(event)) is (some(counted), some(target))
+    and repeats_counted(press_behind(event), clicks: event.detail)
+    and spares(counted.control, target)
+}
 
-  fn strays(event: MouseEvent) -> Bool {
-    @counted is some(counted)
-      and press_of(event).repeats(counted.lift, is_next: counted.presses_since == 1)
-      and event.target?.as<Element>() is some(target)
-      and spares(counted.control, target)
+fn target_of(event: MouseEvent) -> Element? { event.target?.as<Element>() }
+
+fn hear_pointer(event: MouseEvent) {
+  time = PressClock.time_of(event.time_stamp)
+  @presses.push(Press {
+    number: @latest.number + 1,
+    time,
+    spot: xy(event.client_x, event.client_y),
+  })
+}
+
+fn hear_lift(event: browser.PointerEvent) {
+  if event.pointer_type != "mouse" and target_of(event)?.closest("#panel") is none {
+    @unheard.push(@latest)
+    give_up()
   }
+}
 
-  fn hear_pointer(event: MouseEvent) {
-    if edit @counted is some(counted) { counted.presses_since += 1 }
-    @is_stray = strays(event)
-    if @is_stray { event.stop_propagation() }
-  }
+// No click comes after a long press, or from a button that's disabled.
+action give_up() {
+  restart if running
 
-  // Only this event has the count, and it's the one that would move the focus. The panel has to
-  // hear it, since it may have begun to follow the pointer.
-  fn hear_button(event: MouseEvent) {
-    if event.detail > 1 and strays(event) { @is_stray = true }
-    if @is_stray { event.prevent_default() }
-  }
+  await sleep(300ms)
+  @unheard.clear()
+}
 
-  // A key's click has a count of 0, and never strays.
-  fn hear_click(event: MouseEvent) {
-    if event.detail == 0 {
-      @counted = none
-    } else if @is_stray {
-      event.prevent_default()
-      event.stop_propagation()
-    } else if event.target?.as<Element>()?.closest("a, button, dialog") is some(control) {
-      @counted = @last_lift.map(lift => Counted { control, lift })
-    }
-  }
+// This is the event that would move the focus.
+fn hear_button(event: MouseEvent) {
+  number = press_behind(event).number
+  @unheard.retain(tap => tap.number >= number)
+  if strays(event) { event.prevent_default() }
+}
 
-  task listen {
-    document.on_pointerdown(event => hear_pointer(event), capture: true)
-    document.on_mousedown(event => hear_button(event), capture: true)
-    document.on_pointerup(event => @last_lift = press_of(event), capture: true)
-    document.on_click(event => hear_click(event), capture: true)
-    await until false
+// A key's click has a count of 0, and never strays.
+fn hear_click(event: MouseEvent) {
+  if event.detail == 0 {
+    @counted = none
+  } else if strays(event) {
+    event.prevent_default()
+    event.stop_propagation()
+    finish_click(event)
+  } else if target_of(event)?.closest("a, button, dialog") is some(control) {
+    time = PressClock.time_of(event.time_stamp)
+    @counted = Counted { control, press: Press { ..press_behind(event), time } }
   }
+}
+
+// This comes after the control has done its work.
+fn finish_click(event: MouseEvent) {
+  number = press_behind(event).number
+  @presses.retain(press => press.number >= number)
+  @unheard.retain(tap => tap.number > number)
+}
+
+task listen {
+  document.on_pointerdown(event => hear_pointer(event), capture: true)
+  document.on_pointerup(event => hear_lift(event), capture: true)
+  document.on_mousedown(event => hear_button(event), capture: true)
+  document.on_click(event => hear_click(event), capture: true)
+  window.on_click(event => finish_click(event))
+  await until false
 }
