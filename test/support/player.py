@@ -1,9 +1,11 @@
 """A player at the built site, whose hand keeps its own time however slow the machine is."""
+import base64
 import json
 import os
 import tempfile
 import time
 import unittest
+import zlib
 
 from .chromium import Browser, Tab, serve
 
@@ -97,6 +99,37 @@ class Player(Tab):
 
     def papers(self):
         return self.evaluate("[...document.querySelectorAll('.slots button')].map(it => it.ariaLabel)")
+
+    def picture(self, selector, margin=0):
+        """What the screen shows of an element and around it, as rows of (red, green, blue)."""
+        (left, top), (right, bottom) = self.spot(selector, 0, 0), self.spot(selector, 100, 100)
+        left, top, right, bottom = (round(edge) for edge in (left, top, right, bottom))
+        clip = dict(x=left - margin, y=top - margin, width=right - left + 2 * margin,
+                    height=bottom - top + 2 * margin, scale=1)
+        return pixels_of(base64.b64decode(self.call("Page.captureScreenshot", clip=clip)["data"]))
+
+
+def pixels_of(png):
+    width, size = int.from_bytes(png[16:20], "big"), {2: 3, 6: 4}[png[25]]
+    packed, at = b"", 8
+    while at < len(png):
+        length = int.from_bytes(png[at:at + 4], "big")
+        if png[at + 4:at + 8] == b"IDAT":
+            packed += png[at + 8:at + 8 + length]
+        at += length + 12
+
+    # Each byte is kept as its difference from a guess, which the row's first byte chooses.
+    data, stride = zlib.decompress(packed), width * size + 1
+    rows, above = [], [0] * (stride - 1 + size)
+    for start in range(0, len(data), stride):
+        row = [0] * size
+        for index, byte in enumerate(data[start + 1:start + stride]):
+            left, up, corner = row[index], above[index + size], above[index]
+            nearest = min((left, up, corner), key=lambda it: abs(left + up - corner - it))
+            row.append((byte + (0, left, up, (left + up) // 2, nearest)[data[start]]) % 256)
+        rows.append([tuple(row[index:index + 3]) for index in range(size, len(row), size)])
+        above = row
+    return rows
 
 
 class PlayerTest(unittest.TestCase):
