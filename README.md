@@ -99,6 +99,8 @@ The brief leaves some things open, and they're settled like this:
 - Undo and Redo stay put through a run of presses, on any screen, however it's scrolled. The page moves
   to make up for what a step changes. If a step puts the picked guide down, a phone on its side keeps
   the tools beside the panel. Both last until a guide is picked, or the window's width changes.
+- In high contrast, the papers and the guides' pictures keep their colors. Each has an edge, and the
+  chosen one has a ring.
 - A numbered design never changes, since saved guides and best scores are measured against it.
 - Two tabs on one panel add to each other's guides. If a tab finds that it missed the other's work,
   it catches up, and drops any step but a new line, since that step was meant for what it showed.

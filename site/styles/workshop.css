@@ -399,6 +399,23 @@ fieldset .tile[aria-pressed="true"],
   break-inside: avoid;
 }
 
+/* A paper's color is what it means, so it's kept in high contrast. The edges are the system's. */
+@media (forced-colors: active) {
+  .tools :is(.swatch, .slots .tile) {
+    forced-color-adjust: none;
+    border: 1px solid CanvasText;
+
+    &[aria-pressed="true"] {
+      box-shadow: 0 0 0 2px Canvas, 0 0 0 4px CanvasText;
+    }
+
+    &:focus-visible {
+      outline: 2px dashed Highlight;
+      outline-offset: 4px;
+    }
+  }
+}
+
 /* In a short window the tools close up, and the board stays in view if they still have to scroll. */
 @media (max-height: 760px) and (min-width: 761px) and (orientation: landscape) {
   .workshop {
