@@ -9,7 +9,7 @@ It's written in Stet, whose pages are experimental. It has been tried only in Ch
 
     stet run --watch                  # serves it at http://127.0.0.1:8080 (needs Node 22.15 or later)
     stet prove --thorough             # proves the claims
-    stet test --thorough --scripts    # runs the tests (needs Chromium)
+    stet test --thorough --scripts    # runs the tests (needs Chromium and Python 3)
     slow/designs-in-js.sh             # checks the designs in JavaScript too
     slow/real-browser.py              # tries a killed browser, a busy tab, quick taps and the drums
     stet release                      # writes the site to site/dist
@@ -44,6 +44,8 @@ each panel's guides and its best score in a parade, even if it's killed.
   tab busy for up to a second and a half, with the longest scribbles.
 - Undo ends at a reload or on leaving the panel, so Clear and then Next panel is final.
 - If the storage is full, there's only a notice, and what wasn't saved goes when the panel is left.
+- A busy page can keep a curve's shape only if the browser tells it of the moves that it merged.
+  Chromium does, on https or localhost.
 - A browser numbers a finger's taps only once it has lifted, by when the panel has taken the tap. So
   there, a finger's second tap is known only by the 0.6 seconds and 30 pixels.
 - An open parade may record a best score for what another tab draws, since the player did earn it.
@@ -130,6 +132,8 @@ The brief leaves some things open, and they're settled like this:
 - Larger takes every corner of the stroke as drawn to 21/20 of its distance from the middle of the
   panel, and Smaller to 20/21, even when a handle is marked. Across and down are each rounded to the
   nearest half cell, and halfway goes away from the middle. Corners that come together are both kept.
+- So a corner that's less than 5 cells from the middle, across or down, doesn't move that way, and
+  there's no message. Larger needn't restore what Smaller changed, though Undo does.
 - Larger changes nothing if it would put a corner off the panel, or lengthen the stroke beyond 500
   cells, and the page says why. Stopping just that corner at the edge would bend the guide, and
   Smaller couldn't restore it. A repeat may pass the edge, as ever. Smaller is never refused.
@@ -148,7 +152,10 @@ The brief leaves some things open, and they're settled like this:
   Redo changes the number of corners.
 - Paper, Repeat and Hint follow the picked guide. A waiting line keeps the paper and repeat that were
   chosen for drawing. Escape drops a drag first, then the pick, then the line, one for each press.
-  Putting a guide down that way focuses the panel. Undo drops a drag first, and then the line.
+  Putting a guide down that way focuses the panel. Undo drops a drag first, and then the line, before
+  it takes back an adjustment.
+- A click on a button, other than a guide's picture, takes the keys from the panel, so the arrows and
+  Space wait until it has the focus again. Backspace removes nothing.
 - On a phone, picking scrolls the panel, Larger, Smaller, Remove and Done into view, and the score if
   there's room.
 
@@ -205,11 +212,17 @@ the answer is shown and saved. Nor do the proofs rule out a crash or a hang.
 - How a drag or the keys make a stroke, and that the repeats shown meanwhile are those that get laid.
 - That a line waits, through every button but Undo, and through mixed errands.
 - That one press picks or removes one guide, for nine ways of pressing with a mouse, a finger and the
-  keys. Those tests set the time of each tap, and only slow/real-browser.py uses the browser's own.
+  keys. That the rest of a double press is dropped, for every link and every button of the workshop,
+  on a phone either way up. Those tests set the time of each tap, and the scripts in test/ and slow/
+  use the browser's own stamps and click counts.
+- That Undo and Redo stay put, on ten screens that are each scrolled two ways.
+- That a busy page lays the same guides. Scripts in test/ draw, adjust and tap on a frozen page and on
+  one that keeps up, and compare the two.
+- The papers and the guides' pictures in high contrast, by the screen's pixels, on dark and on light.
 - Where the handles are, which handle or copy a press takes, how far a drag asks to go, and when a
   bend is refused.
 - That each press of Larger or Smaller counts once, and that the buttons stay put, on six screens.
-  Only slow/real-browser.py taps them quickly in real time, or sees that the browser gets its zoom keys.
+  Only slow/real-browser.py sees that the browser gets its zoom keys.
 - That a dropped drag leaves no trace, and what puts a guide down. One run of 120 mixed acts on the
   page is compared with a plain list of versions, each laid afresh.
 - Long runs of changes, Undo and Redo, against a plain list of versions.
@@ -224,7 +237,7 @@ the answer is shown and saved. Nor do the proofs rule out a crash or a hang.
 - The rest of what the page shows, and that it hands the rules the right strokes. Page tests draw
   with a mouse, fingers and keys, and read back the figures.
 - Saving, the notice of an unreadable save, best scores, two tabs on one panel, small screens, and
-  the setting for less motion. Only slow/real-browser.py kills the browser, or keeps a tab busy.
+  the setting for less motion. Only slow/real-browser.py kills the browser, or slows a second tab.
 
 Nobody has listened to the drums. slow/real-browser.py checks that they sound, and aren't clipped.
 Speed was measured only without a GPU, where the parade ran at about 15 frames a second, nearly all
@@ -246,4 +259,4 @@ The page uses Stet's look, icons, dialog, tooltips, toasts, shortcuts and extra/
 extra/gestures and extra/zoomable, which turn a drag into panning, since here a drag has to draw.
 Nor does extra/gestures suit adjusting: it takes a mouse's drag of half a cell for a tap. Stet's own
 guard against a double press lasts half a second, and is for controls. views/press.stet also covers
-slower taps, and the panel.
+slower taps, and the panel, whose pointer events views/pointer.stet puts in order.
