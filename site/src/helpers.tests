@@ -6,7 +6,7 @@ import ./designs/design { Number, numbered }
 import ./rules/helpers as points { through }
 import ./rules/paper { Paper }
 import ./rules/stroke { Stroke }
-import ./rules/vector { Vector, xy }
+import ./rules/vector { Vector, position_of, xy }
 import ./views/press { PressClock }
 import ./views/saved { Saved }
 
@@ -45,6 +45,24 @@ pub fn draw(tab: BrowserTab, paper: Paper, path: [(F64, F64)]) {
   drag_and_let_go(tab, path)
 }
 
+// Presses a key until it has repeated so many times, without letting go.
+pub fn hold(tab: BrowserTab, key: Str, repeats: Int) {
+  tab.key_down(key)
+  for _ in 0..repeats { tab.key_repeat(key) }
+}
+
+pub fn hold_and_let_go(tab: BrowserTab, key: Str, repeats: Int) {
+  hold(tab, key, repeats)
+  tab.key_up(key)
+}
+
+// Pins corners at (50, 50) and (50, 30) with the keys, and leaves the line waiting.
+pub fn begin_line(tab: BrowserTab) {
+  tab.press_in(board(), "space")
+  for _ in 0..10 { tab.press("up") }
+  tab.press("space")
+}
+
 // On No. 1 these score 4,536. There's no motion, so that a test can wait at little cost.
 pub fn open_four_dots() -> BrowserTab {
   tab = open_workshop()
@@ -56,8 +74,9 @@ pub fn open_four_dots() -> BrowserTab {
   tab
 }
 
-pub fn store_strokes(tab: BrowserTab, strokes: [Stroke], is_heard: Bool = true) {
-  tab.store(:unsent, "panel-1", json.encode(Saved { strokes }), is_heard: is_heard)
+// The page takes these for another tab's work.
+pub fn store_strokes(tab: BrowserTab, strokes: [Stroke], is_heard: Bool = true, panel: Str = "1") {
+  tab.store(:unsent, "panel-{panel}", json.encode(Saved { strokes }), is_heard: is_heard)
 }
 
 pub fn saved_strokes(tab: BrowserTab) -> List<Stroke> {
@@ -75,11 +94,26 @@ pub fn first_try() -> List<Stroke> {
   ]
 }
 
-// There's no motion, and nothing to undo.
-pub fn open_laid(strokes: [Stroke]) -> BrowserTab {
+// It's laid by hand, so that each guide can be undone.
+pub fn draw_first_try(tab: BrowserTab) {
+  for stroke in first_try() {
+    draw(tab, stroke.paper, stroke.points.map(position_of).map(corner => (corner.x, corner.y)))
+  }
+}
+
+// There's nothing to undo.
+pub fn open_laid(strokes: [Stroke], has_motion: Bool = false) -> BrowserTab {
   tab = open_workshop()
-  tab.set_reduced_motion(true)
+  if not has_motion { tab.set_reduced_motion(true) }
   store_strokes(tab, strokes)
+  tab
+}
+
+// Opens the first try, and picks its guide in this paper.
+pub fn open_picked(paper: Paper, uses_keys: Bool = false) -> BrowserTab {
+  tab = open_laid(first_try())
+  index = first_try().find_where(stroke => stroke.paper == paper) else panic("a guide has it")
+  if uses_keys { tab.press_in(picture(index + 1), "enter") } else { tab.click(picture(index + 1)) }
   tab
 }
 
@@ -163,6 +197,13 @@ pub fn corners_shown(tab: BrowserTab) -> Text {
 // The paper and the repeat that show as chosen.
 pub fn choices(tab: BrowserTab) -> List<Text> {
   [".papers", ".folds"].map(group => tab.name_of(css("{group} [aria-pressed=true]")))
+}
+
+// How many guides the heading over their pictures says that there are.
+pub fn guides_counted(tab: BrowserTab) -> Int {
+  headings = tab.texts(css(".guides h2"))
+  List.filled_by(9, count => count).first_where(count => headings == ["Guides {count} of 8"])
+    else panic("the heading counts the guides")
 }
 
 pub fn papers_laid(tab: BrowserTab) -> List<Text> {

@@ -3,8 +3,8 @@ import test_tabs { BrowserTab, css }
 import ../designs/design { numbered }
 import ../helpers {
   board, cells_for, cells_shown, choices, corners_shown, drag, drag_and_let_go, draw, first_try,
-  open_laid, open_workshop, paper_shown, papers_laid, picked, picture, saved_strokes, scoring,
-  store_strokes,
+  open_laid, open_picked, open_workshop, paper_shown, papers_laid, picked, picture, saved_strokes,
+  scoring, store_strokes,
 }
 import ../rules/bench { Bench }
 import ../rules/helpers as points { spiral, through }
@@ -13,15 +13,9 @@ import ../rules/score { score }
 
 with test_tabs
 
-fn pick_gold() -> BrowserTab {
-  tab = open_laid(first_try())
-  tab.click(picture(2))
-  tab
-}
-
 test "a move and two bends make the first try perfect, a step each" {
   set_time_limit(120s)
-  tab = pick_gold()
+  tab = open_picked(:gold)
   drag(tab, [(48, 32), (20, 70), (45, 30)])
   expect cells_shown(tab) == scoring(7358) and saved_strokes(tab) == first_try()
   tab.pointer_up()
@@ -45,7 +39,7 @@ test "a move and two bends make the first try perfect, a step each" {
 
 test "a dropped drag leaves no trace, a turned repeat follows the pointer, and a tap keeps Redo" {
   set_time_limit(120s)
-  tab = pick_gold()
+  tab = open_picked(:gold)
   drag(tab, [(48, 32), (52, 2)])
   expect corners_shown(tab) == "57,27 58,0" and cells_shown(tab) == scoring(6132)
   tab.press(each("escape", "ctrl+z"))
@@ -61,7 +55,7 @@ test "a dropped drag leaves no trace, a turned repeat follows the pointer, and a
 
 test "a mirror image follows the pointer" {
   set_time_limit(120s)
-  tab = pick_gold()
+  tab = open_picked(:gold)
   tab.click("Mirror")
   drag_and_let_go(tab, [(40, 32), (35, 34)])
   expect corners_shown(tab) == "58,41 59,14" and cells_shown(tab) == scoring(6698)
@@ -104,7 +98,7 @@ test "the borders and the misses follow a drag, and go back when it's interrupte
 
 test "a tap that trembles changes nothing, even on a midway handle, but half a cell's drag does" {
   set_time_limit(120s)
-  tab = pick_gold()
+  tab = open_picked(:gold)
   for (x, y) in [(20.0, 20.0), (53.5, 25.5), (54.0, 12.0)] {
     drag_and_let_go(tab, [(x, y), (x + 0.3, y)])
     tab.finger_down(board(), x, y)
@@ -119,7 +113,7 @@ test "a tap that trembles changes nothing, even on a midway handle, but half a c
 
 test "a second finger, a paper's key and Redo do nothing to a drag" {
   set_time_limit(120s)
-  tab = pick_gold()
+  tab = open_picked(:gold)
   for step in ["Mirror", "Undo"] { tab.click(step) }
   tab.finger_down(board(), 48, 32)
   tab.finger_move(board(), 45, 30)
@@ -147,7 +141,7 @@ test "on a full panel, a handle stays where it last fitted, and the page says wh
 
 test "another tab's removal drops a drag" {
   set_time_limit(120s)
-  (tab, other) = (pick_gold(), open_workshop())
+  (tab, other) = (open_picked(:gold), open_workshop())
   drag(tab, [(48, 32), (45, 30)])
   other.click(picture(1))
   other.double_click("Remove")
@@ -160,7 +154,7 @@ test "another tab's removal drops a drag" {
 }
 
 test "a drag is dropped by a change that this tab only learns of as it's let go" {
-  tab = pick_gold()
+  tab = open_picked(:gold)
   drag(tab, [(48, 32), (45, 30)])
   store_strokes(tab, first_try()[1..], is_heard: false)
   tab.pointer_up()
@@ -208,7 +202,7 @@ fn picked_index(tab: BrowserTab) -> Int {
 
 test "any mix of adjustments agrees with a plain list of versions, each laid afresh" {
   set_time_limit(300s)
-  (tab, target) = (pick_gold(), numbered(1).target)
+  (tab, target) = (open_picked(:gold), numbered(1).target)
   var rng = random.new(1), versions = [first_try()].list(), now = 0
   for _ in 0..120 {
     act = Act.all[rng.below(Act.all.size)]

@@ -1,5 +1,5 @@
 import test_tabs { BrowserTab, css, role }
-import ../helpers { board, cells_for, cells_shown, drag, draw, open_workshop }
+import ../helpers { board, cells_for, cells_shown, drag, draw, guides_counted, open_workshop }
 
 with test_tabs
 
@@ -41,13 +41,13 @@ test "in the middle of a drag, Escape and Undo drop only that line" {
     tab.press(key)
     tab.point_at(board(), 30, 30)
     tab.pointer_up()
-    expect tab.texts(css(".guides h2")) == ["Guides 1 of 8"]
+    expect guides_counted(tab) == 1
   }
 
   tab.press("ctrl+z")
-  expect tab.texts(css(".guides h2")) == ["Guides 0 of 8"]
+  expect guides_counted(tab) == 0
   tab.press("ctrl+shift+z")
-  expect tab.texts(css(".guides h2")) == ["Guides 1 of 8"]
+  expect guides_counted(tab) == 1
 }
 
 test "the help gives the judges' marks, and Escape closes it" {

@@ -1,16 +1,15 @@
 // The rest of a double press doesn't reach what the first half has brought under the hand.
 import test_tabs { BoundingBox, BrowserTab, css, role, wait }
 import ../helpers {
-  TestClock, board, cells_shown, first_try, first_try_on_phone, middle_of, open_laid, picked,
-  picture, press_at, saved_strokes, scoring, scroll_to_foot, store_strokes, tap_about,
+  TestClock, begin_line, board, cells_shown, first_try, first_try_on_phone, guides_counted,
+  middle_of, open_laid, picked, picture, press_at, saved_strokes, scoring, scroll_to_foot,
+  store_strokes, tap_about,
 }
 import ../rules/helpers as points { through }
 import ../rules/vector { Vector, xy }
 import ./press { PressClock }
 
 with test_tabs, PressClock = TestClock {}
-
-fn guides_shown(tab: BrowserTab) -> Text { tab.texts(css(".guides h2")).join("") }
 
 table Door     | from: Str         | link: Str             | heading: Str     | guides: Int {
   carry_on     | "All panels"      | "Carry on with No. 1" | "No. 1 Starfish" | 4
@@ -27,11 +26,11 @@ test "a double tap that opens a panel doesn't draw on it, but a tap a second lat
   wait(1s)
   scroll_to_foot(tab)
   tap_about(tab, door.link, [0, 0], 120ms)
-  expect tab.texts(css("h1")) == [door.heading] and guides_shown(tab) == "Guides {door.guides} of 8"
+  expect tab.texts(css("h1")) == [door.heading] and guides_counted(tab) == door.guides
   expect saved_strokes(tab) == first_try()
   wait(1s)
   tab.tap(board())
-  expect guides_shown(tab) == "Guides {door.guides + 1} of 8"
+  expect guides_counted(tab) == door.guides + 1
 }
 
 test "three quick taps on the arrow go three panels on" {
@@ -45,9 +44,7 @@ test "a double click that closes the help leaves a waiting line as it was" {
   set_time_limit(120s)
   tab = open_laid(first_try())
   tab.resize(1366, 768)
-  tab.press_in(board(), "space")
-  for _ in 0..10 { tab.press("up") }
-  tab.press("space")
+  begin_line(tab)
   tab.click("How to play")
   wait(1s)
   tab.hover("Back to the panel")
@@ -140,5 +137,5 @@ test "a line isn't left waiting for the click of a tap on a disabled button" {
   press_at(tab, :finger, middle_of(tab, "Redo"))
   press_at(tab, :finger, middle_of(tab, board()), slide: 40)
   wait(400ms)
-  expect guides_shown(tab) == "Guides 5 of 8" and saved_strokes(tab)[4].points.size == 2
+  expect guides_counted(tab) == 5 and saved_strokes(tab)[4].points.size == 2
 }

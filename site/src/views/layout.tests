@@ -1,8 +1,8 @@
 import test_tabs { css, wait }
 import ../designs/design { numbered }
 import ../helpers {
-  TestClock, board, cells_shown, corners_shown, first_try, open_phone, open_workshop, picture,
-  scoring, store_strokes, tap_about,
+  TestClock, board, cells_shown, corners_shown, first_try_on_phone, open_phone, open_workshop,
+  picture, scoring, store_strokes, tap_about,
 }
 import ../rules/helpers as points { through }
 import ./press { PressClock }
@@ -96,9 +96,7 @@ test "the panel stays put under a finger as the score changes" {
 
 test "on a phone, three quick taps in one spot are three steps" {
   set_time_limit(120s)
-  tab = open_phone("/?panel=1")
-  tab.resize(390, 664)
-  store_strokes(tab, first_try())
+  tab = first_try_on_phone()
   tab.tap(picture(3))
   wait(1s)
   tap_about(tab, "Smaller", [0, 0, 0], 50ms)

@@ -1,26 +1,14 @@
 // Adjusting a guide with the keys.
 import test_tabs { BrowserTab, css }
 import ../helpers {
-  board, cells_shown, corners_shown, drag_and_let_go, first_try, open_laid, open_workshop,
-  papers_laid, picked, picture, saved_strokes, scoring, store_strokes,
+  board, cells_shown, corners_shown, drag_and_let_go, first_try, hold, hold_and_let_go, open_picked,
+  open_workshop, papers_laid, picked, picture, saved_strokes, scoring, store_strokes,
 }
 
 with test_tabs
 
-fn pick_gold() -> BrowserTab {
-  tab = open_laid(first_try())
-  tab.press_in(picture(2), "enter")
-  tab
-}
-
 fn press_all(tab: BrowserTab, keys: Str) {
   for key in keys.split(' ') { tab.press(key) }
-}
-
-// It makes three moves, and stays down.
-fn hold(tab: BrowserTab, key: Str) {
-  tab.key_down(key)
-  for _ in 0..2 { tab.key_repeat(key) }
 }
 
 fn marked(tab: BrowserTab) -> Text {
@@ -30,7 +18,7 @@ fn marked(tab: BrowserTab) -> Text {
 
 test "the keys alone move, bend and remove a guide" {
   set_time_limit(120s)
-  tab = pick_gold()
+  tab = open_picked(:gold, uses_keys: true)
   for (keys, right) in [("left", 7313), ("shift+up", 7323), ("space space space up", 7306)] {
     press_all(tab, keys)
     expect cells_shown(tab) == scoring(right)
@@ -39,8 +27,7 @@ test "the keys alone move, bend and remove a guide" {
   expect corners_shown(tab) == "51,38.5 52,9.5"
   press_all(tab, "ctrl+z ctrl+z ctrl+z")
   expect cells_shown(tab) == scoring(7290)
-  hold(tab, "down")
-  tab.key_up("down")
+  hold_and_let_go(tab, "down", repeats: 2)
   expect corners_shown(tab) == "53,39 54,18" and saved_strokes(tab)[1].points[1].y == 36
   tab.press("ctrl+z")
   expect cells_shown(tab) == scoring(7290) and tab.is_disabled("Undo")
@@ -49,7 +36,7 @@ test "the keys alone move, bend and remove a guide" {
 }
 
 test "Space steps through the handles from the start, and then back to the whole guide" {
-  tab = pick_gold()
+  tab = open_picked(:gold, uses_keys: true)
   for place in ["whole", "53,39", "53.5,25.5", "54,12", "whole", "53,39"] {
     expect marked(tab) == place
     tab.press("space")
@@ -61,7 +48,7 @@ test "Space steps through the handles from the start, and then back to the whole
 
 test "an arrow makes a marked midway handle a corner, which keeps the mark until that's undone" {
   set_time_limit(120s)
-  tab = pick_gold()
+  tab = open_picked(:gold, uses_keys: true)
   press_all(tab, "space space left left")
   expect corners_shown(tab) == "53,39 49.5,25.5 54,12" and marked(tab) == "49.5,25.5"
   tab.press("ctrl+z")
@@ -71,7 +58,7 @@ test "an arrow makes a marked midway handle a corner, which keeps the mark until
 }
 
 test "the mark leaves a midway handle whose run has become too short" {
-  tab = pick_gold()
+  tab = open_picked(:gold, uses_keys: true)
   press_all(tab, "space space")
   drag_and_let_go(tab, [(54, 12), (54, 35)])
   tab.press("left")
@@ -80,8 +67,8 @@ test "the mark leaves a midway handle whose run has become too short" {
 
 test "another key, a press or a loss of focus ends a held arrow as one step" {
   set_time_limit(120s)
-  tab = pick_gold()
-  hold(tab, "down")
+  tab = open_picked(:gold, uses_keys: true)
+  hold(tab, "down", repeats: 2)
   match each("space", "tab", "tap", "other window") {
     "tap" => tab.tap(board())
     "other window" => tab.fire_event(board(), "blur")
@@ -96,8 +83,8 @@ test "another key, a press or a loss of focus ends a held arrow as one step" {
 
 test "Escape, Undo or another tab's change drops a held arrow" {
   set_time_limit(120s)
-  (tab, event) = (pick_gold(), each("escape", "ctrl+z", "heard", "unheard"))
-  hold(tab, "down")
+  (tab, event) = (open_picked(:gold, uses_keys: true), each("escape", "ctrl+z", "heard", "unheard"))
+  hold(tab, "down", repeats: 2)
   is_theirs = event.ends_with("heard")
   kept = first_try()[if is_theirs { 1 } else { 0 }..].list()
   if is_theirs { store_strokes(tab, kept, is_heard: event == "heard") } else { tab.press(event) }

@@ -1,16 +1,15 @@
-import json
 import test_tabs { BrowserTab, TestColor, css, wait }
 import ../designs/design { numbered }
-import ../helpers { cells_for, cells_shown, download_picture, draw, open_workshop, paper_shown }
+import ../helpers {
+  cells_for, cells_shown, download_picture, draw, open_laid, open_workshop, paper_shown,
+}
 import ../rules/paper { Paper }
-import ./saved { Saved }
 
 with test_tabs
 
 // Opens the parade of the first panel, with the designer's strokes from this one on.
 fn open_parade(first_stroke: Size) -> BrowserTab {
-  tab = open_workshop()
-  tab.store(:unsent, "panel-1", json.encode(Saved { strokes: numbered(1).strokes[first_stroke..] }))
+  tab = open_laid(numbered(1).strokes[first_stroke..], has_motion: true)
   tab.click("Join the parade")
   tab
 }

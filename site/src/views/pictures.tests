@@ -1,17 +1,15 @@
 // These compare what's painted with the cells, over the whole panel.
-import json
 import test_tabs { BrowserTab, TestColor, css, wait }
 import ../art/color { color_of }
 import ../art/helpers as pictures { Picture, expect_fringe, is_on_border, looks_like, read_png }
 import ../designs/design { numbered }
-import ../helpers { cells_shown, download_picture, draw, open_workshop, remove, scoring }
+import ../helpers { cells_shown, download_picture, draw, open_laid, open_workshop, remove, scoring }
 import ../rules/bench { Bench }
 import ../rules/helpers as points { at }
 import ../rules/panel { Guide }
 import ../rules/paper { Paper }
 import ../rules/stroke { Stroke }
 import ../rules/vector { position_of, xy }
-import ./saved { Saved }
 
 with test_tabs
 
@@ -24,12 +22,6 @@ fn sampler(papers: [Paper]) -> List<Stroke> {
     Stroke { paper: papers[3], fold: :mirror, points: [at(0, 150), at(45, 171), at(70, 200)] },
     Stroke { paper: papers[4], fold: :single, points: [at(150, 20), at(181, 45), at(160, 100)] },
   ]
-}
-
-fn open_with(strokes: [Stroke]) -> BrowserTab {
-  tab = open_workshop()
-  tab.store(:unsent, "panel-1", json.encode(Saved { strokes }))
-  tab
 }
 
 // Positions on a square canvas are in hundredths of its width.
@@ -69,7 +61,7 @@ fn expect_cord(picture: Picture, guide: Guide) {
 test "the saved picture is the player's own panel, in every cell and every paper" {
   set_time_limit(300s)
   strokes = sampler(Paper.all[each(0, 5)..])
-  picture = saved_picture(open_with(strokes))
+  picture = saved_picture(open_laid(strokes, has_motion: true))
   expect_fringe(Bench(strokes).panel, (x, y) => picture.color_at(x, y))
   expect picture.is_opaque()
   for stroke in strokes { expect_cord(picture, stroke.guide()) }
@@ -78,7 +70,8 @@ test "the saved picture is the player's own panel, in every cell and every paper
 test "every cell of the board shows its paper, once the rows have grown over a removed guide" {
   set_time_limit(300s)
   strokes = sampler([:white, :green, :black, :orange, :blue])
-  tab = open_with([Stroke { paper: :pink, fold: :six, points: [at(100, 30)] }] + strokes)
+  removed = Stroke { paper: :pink, fold: :six, points: [at(100, 30)] }
+  tab = open_laid([removed] + strokes, has_motion: true)
   wait(3s)
   remove(tab, 1)
   wait(3s)
@@ -89,7 +82,7 @@ test "every cell of the board shows its paper, once the rows have grown over a r
 test "the dancer carries the player's own panel, in every cell" {
   set_time_limit(300s)
   strokes = sampler([:red, :aqua, :purple, :green, :gold])
-  tab = open_with(strokes)
+  tab = open_laid(strokes, has_motion: true)
   tab.set_reduced_motion(true)
   tab.click("Join the parade")
   wait(500ms)
@@ -158,7 +151,7 @@ test "where two cords cross, the earlier lies on top" {
   across = Stroke { paper: :red, fold: :single, points: [at(54, 100), at(150, 100)] }
   down = Stroke { paper: :blue, fold: :single, points: [at(100, 54), at(100, 150)] }
   (strokes, red) = each(([across, down], 9), ([down, across], 0))
-  tab = open_with(strokes)
+  tab = open_laid(strokes, has_motion: true)
   wait(3s)
   board = square(tab, ".fringe")
   expect red_spots((x, y) => board.color_at(x, y)) == red
@@ -182,7 +175,7 @@ test "the design that's shown is the one that's scored, in every cell off its ou
 test "just the wrong cells are dotted as misses, each in the color that it should be" {
   set_time_limit(300s)
   strokes = sampler([:blue, :aqua, :red, :aqua, :gold])
-  tab = open_with(strokes)
+  tab = open_laid(strokes, has_motion: true)
   tab.click("Outline")
   tab.click("Misses")
   (marks, panel) = (square(tab, ".marks"), Bench(strokes).panel)

@@ -1,25 +1,23 @@
 // However a hand presses a guide's picture, Remove or Done, that's all that it presses.
-import json
 import test_tabs { BrowserTab, wait }
 import ../helpers {
   Hand, TestClock, board, cells_shown, choices, corners_shown, first_try, first_try_on_phone,
   middle_of, open_laid, open_workshop, papers_laid, picked, picture, press_at, saved_strokes,
-  scoring, scroll_to_foot, tap_about,
+  scoring, scroll_to_foot, store_strokes, tap_about,
 }
 import ../rules/adjust { larger }
 import ../rules/helpers as points { at }
 import ../rules/paper { Paper }
 import ../rules/stroke { Stroke }
-import ./saved { Saved }
 
 with test_tabs, PressClock = TestClock {}
 
-fn open_with(papers: [Paper]) -> BrowserTab {
-  open_laid(List.filled_by(papers.size, index => Stroke {
+fn row_of_dots(papers: [Paper]) -> List<Stroke> {
+  List.filled_by(papers.size, index => Stroke {
     paper: papers[index],
     fold: :single,
     points: [at(20 * index, 100)],
-  }))
+  })
 }
 
 type Way =
@@ -59,7 +57,7 @@ fn press_by(tab: BrowserTab, way: Way, target: Str) {
 
 test "one press of any kind picks any guide, and one on Remove removes just that, as one step" {
   set_time_limit(300s)
-  tab = open_with(Paper.all[..8])
+  tab = open_laid(row_of_dots(Paper.all[..8]))
   all = papers_laid(tab)
   for way in Way.all {
     for index in [0, 3, 7] {
@@ -79,7 +77,7 @@ test "one press of any kind picks any guide, and one on Remove removes just that
 
 test "on a phone, the rest of a double tap does nothing to whatever comes under the finger" {
   set_time_limit(300s)
-  tab = open_with(List.filled(7, Paper.red) + [Paper.gold])
+  tab = open_laid(row_of_dots(List.filled(7, Paper.red) + [Paper.gold]))
   for (width, height) in [(320, 900), (375, 600), (667, 375)] {
     tab.resize(width, height)
     for button in ["Done", "Remove"] {
@@ -98,7 +96,7 @@ test "on a phone, the rest of a double tap does nothing to whatever comes under 
 
 test "the rest of a double tap on a picture doesn't press Larger, but the taps after a pause do" {
   set_time_limit(120s)
-  tab = open_with(Paper.all[..2])
+  tab = open_laid(row_of_dots(Paper.all[..2]))
   tab.resize(375, 600)
   tab.click(picture(2))
   larger = tab.bounding_box("Larger")
@@ -116,7 +114,7 @@ test "the rest of a double tap on a picture doesn't press Larger, but the taps a
 
 test "presses of any kind that are a second apart each remove a guide" {
   set_time_limit(120s)
-  tab = open_with(Paper.all[..5])
+  tab = open_laid(row_of_dots(Paper.all[..5]))
   for way in [Way.tap, :tap, :enter_twice, :enter_twice] {
     for target in [picture(2), "Remove"] { press_by(tab, way, target) }
     wait(1s)
@@ -144,7 +142,7 @@ test "a double press reaches just 0.6 seconds and 30 pixels" {
 
 test "presses on different controls all count, however fast" {
   set_time_limit(120s)
-  tab = open_with(Paper.all[..5])
+  tab = open_laid(row_of_dots(Paper.all[..5]))
   way = each(Way.click, Way.tap, Way.enter_twice)
   for target in [picture(3), "Remove", picture(2), "Remove"] { press_by(tab, way, target) }
   expect papers_laid(tab) == ["Gold", "Pink", "Purple"]
@@ -174,7 +172,7 @@ test "of four clicks on Larger just below the picture, only the first is dropped
   tab = open_workshop(address: "/?panel=free")
   tab.set_reduced_motion(true)
   tab.resize(1366, 700)
-  tab.store(:unsent, "panel-free", json.encode(Saved { strokes: first_try() }))
+  store_strokes(tab, first_try(), panel: "free")
   low = middle_of(tab, picture(2)) + xy(0, 12)
   press_at(tab, :mouse, low)
   for pause in [400ms, 400ms, 300ms, 300ms] {

@@ -1,24 +1,19 @@
 // Making the picked guide larger or smaller.
 import test_tabs { BrowserTab, css }
 import ../helpers {
-  board, cells_for, cells_shown, corners_shown, drag, drag_and_let_go, draw, first_try, open_laid,
-  open_workshop, papers_laid, picked, picture, saved_strokes, scoring, store_strokes,
+  begin_line, cells_for, cells_shown, corners_shown, drag, drag_and_let_go, draw, first_try,
+  hold_and_let_go, open_laid, open_picked, open_workshop, papers_laid, picked, picture,
+  saved_strokes, scoring, store_strokes,
 }
 import ../rules/helpers as points { through }
 
 with test_tabs
 
-fn pick(number: Int) -> BrowserTab {
-  tab = open_laid(first_try())
-  tab.click(picture(number))
-  tab
-}
-
 fn shown(tab: BrowserTab) -> (Text, Text) { (corners_shown(tab), cells_shown(tab)) }
 
 test "Larger and Smaller change just the picked guide, a step for each press" {
   set_time_limit(120s)
-  tab = pick(2)
+  tab = open_picked(:gold)
   tab.click("Larger")
   expect shown(tab) == ("53,38.5 54,10", scoring(7302))
   tab.click("Larger")
@@ -43,34 +38,28 @@ test "the keys need a pick, count once when they're held, and leave a handle mar
 
   tab.press_in(picture(4), "enter")
   for _ in 0..2 { tab.press("space") }
-  hold(tab, each("+", "="))
+  hold_and_let_go(tab, each("+", "="), repeats: 4)
   expect shown(tab) == ("78.5,13 87,13", scoring(7344))
   tab.press("up")
   expect shown(tab) == ("78.5,13 87,11", scoring(7321))
-  hold(tab, "-")
+  hold_and_let_go(tab, "-", repeats: 4)
   expect corners_shown(tab) == "77,15 85,13"
-}
-
-fn hold(tab: BrowserTab, key: Str) {
-  tab.key_down(key)
-  for _ in 0..4 { tab.key_repeat(key) }
-  tab.key_up(key)
 }
 
 test "a double click counts twice, and a held Enter once" {
   set_time_limit(120s)
-  tab = pick(2)
+  tab = open_picked(:gold)
   tab.double_click("Larger")
   expect cells_shown(tab) == scoring(7259)
   tab.focus("Smaller")
-  hold(tab, "enter")
+  hold_and_let_go(tab, "enter", repeats: 4)
   expect cells_shown(tab) == scoring(7302)
   tab.press("enter")
   expect cells_shown(tab) == scoring(7290)
 }
 
 test "with Ctrl or Command, the keys change nothing" {
-  tab = pick(2)
+  tab = open_picked(:gold)
   for key in ["ctrl++", "ctrl+=", "ctrl+-", "meta++", "meta+=", "meta+-"] {
     tab.press(key)
     expect (key, tab.is_disabled("Undo")) == (key, true)
@@ -79,7 +68,7 @@ test "with Ctrl or Command, the keys change nothing" {
 
 test "a dot in the middle stays there, which is no step and keeps Redo" {
   set_time_limit(120s)
-  tab = pick(2)
+  tab = open_picked(:gold)
   for step in ["Larger", "Undo", picture(1), "Larger", "Smaller"] { tab.click(step) }
   expect corners_shown(tab) == "50,50" and tab.is_disabled("Undo")
   tab.click("Redo")
@@ -89,9 +78,7 @@ test "a dot in the middle stays there, which is no step and keeps Redo" {
 test "the keys do nothing during a drag, and a waiting line waits through them" {
   set_time_limit(120s)
   tab = open_laid(first_try())
-  tab.press_in(board(), "space")
-  for _ in 0..10 { tab.press("up") }
-  tab.press("space")
+  begin_line(tab)
   tab.click(picture(2))
   drag(tab, [(48, 32), (45, 30)])
   for key in ["-", "+"] {
@@ -110,7 +97,7 @@ test "the keys do nothing during a drag, and a waiting line waits through them" 
 
 test "a key ends a held arrow first, so each is a step" {
   set_time_limit(120s)
-  tab = pick(2)
+  tab = open_picked(:gold)
   tab.key_down("down")
   tab.press("+")
   tab.key_up("down")
@@ -145,7 +132,7 @@ test "a resized guide keeps its place in ties" {
 
 test "at the edge, Larger says why it does nothing, and keeps Redo" {
   set_time_limit(120s)
-  tab = pick(3)
+  tab = open_picked(:aqua)
   for step in ["Smaller", "Undo", "Larger"] { tab.click(step) }
   expect tab.has_text(css(".advice"), "a corner would leave the panel")
   expect saved_strokes(tab) == first_try() and picked(tab) == "3, Aqua" and tab.is_disabled("Undo")
@@ -168,7 +155,7 @@ test "Larger says so when the cord won't stretch, and corners that came together
 
 test "a press that was meant for guides which another tab has changed is dropped" {
   set_time_limit(120s)
-  tab = pick(2)
+  tab = open_picked(:gold)
   theirs = first_try().reversed()
   store_strokes(tab, theirs, is_heard: each(true, false))
   tab.press(each("+", "-"))

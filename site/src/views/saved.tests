@@ -1,6 +1,7 @@
 import test_tabs { BrowserTab, TabStorageArea, css, role, wait }
 import ../helpers {
-  board, cells_for, cells_shown, drag, draw, open_workshop, paper_shown, papers_laid, remove,
+  board, cells_for, cells_shown, drag, draw, guides_counted, open_workshop, paper_shown,
+  papers_laid, remove,
 }
 import ../rules/paper { Paper }
 
@@ -27,7 +28,7 @@ test "two tabs on one panel add to each other's work" {
   draw(second, :gold, [(50, 30)])
   expect first.is_visible("Pick guide 2, Gold") and first.is_disabled("Undo")
   draw(first, :aqua, [(30, 25)])
-  expect second.texts(css(".guides h2")) == ["Guides 3 of 8"]
+  expect guides_counted(second) == 3
   expect cells_shown(first) == cells_shown(second)
 }
 
@@ -37,7 +38,7 @@ test "saved work that's damaged gives a bare panel" {
   saved = tab.stored(:unsent, "panel-1") else panic("the dot was saved")
   tab.store(:unsent, "panel-1", saved.replace("100", "230"), is_heard: false)
   tab.reload()
-  expect tab.texts(css(".guides h2")) == ["Guides 0 of 8"]
+  expect guides_counted(tab) == 0
 }
 
 const unreadable_notice = "This panel's saved guides couldn't be read."
@@ -52,7 +53,7 @@ test "guides that can't be read get a notice, until the panel is changed" {
   tab = open_workshop(address: "/?panel=3")
   tab.store(:unsent, "panel-3", red_dots(9), is_heard: false)
   tab.reload()
-  expect tab.texts(css(".guides h2")) == ["Guides 0 of 8"] and tab.is_visible(unreadable_notice)
+  expect guides_counted(tab) == 0 and tab.is_visible(unreadable_notice)
   tab.click("Next panel")
   wait(1s)
   expect not tab.is_visible(unreadable_notice)
@@ -60,7 +61,7 @@ test "guides that can't be read get a notice, until the panel is changed" {
   expect tab.is_visible(unreadable_notice)
   tab.tap(board())
   tab.reload()
-  expect tab.texts(css(".guides h2")) == ["Guides 1 of 8"] and not tab.is_visible(unreadable_notice)
+  expect guides_counted(tab) == 1 and not tab.is_visible(unreadable_notice)
 }
 
 // Each has the text that's saved, and how many guides can be read from it.
@@ -142,7 +143,7 @@ test "drawing goes on when the storage is full" {
   tab.set_storage_full(true)
   draw(tab, :red, [(50, 50)])
   draw(tab, :gold, [(50, 30)])
-  expect tab.texts(css(".guides h2")) == ["Guides 2 of 8"]
+  expect guides_counted(tab) == 2
 }
 
 test "guides that couldn't be saved aren't swapped for older ones that were" {
@@ -212,7 +213,7 @@ test "earlier work keeps its guides and its best score, and stays cleared once i
   tab.click("Keep working")
   tab.click("Clear the panel")
   tab.reload()
-  expect tab.texts(css(".guides h2")) == ["Guides 0 of 8"]
+  expect guides_counted(tab) == 0
 }
 
 // Another tab saves a red dot while this one is frozen, and so doesn't hear of it.

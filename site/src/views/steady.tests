@@ -1,7 +1,8 @@
 // Undo and Redo stay under the hand through a run of presses.
 import test_tabs { BrowserTab, css, wait }
 import ../helpers {
-  TestClock, cells_shown, draw, middle_of, open_phone, papers_laid, picture, scoring, tap_about,
+  TestClock, cells_shown, draw, draw_first_try, middle_of, open_phone, papers_laid, picture,
+  scoring, tap_about,
 }
 import ../rules/paper { Paper }
 import ./press { PressClock }
@@ -14,13 +15,9 @@ fn scroll_to_pictures(tab: BrowserTab, height: Int) {
   tab.scroll_by(css("main"), 0, box.y + box.height - F64(height))
 }
 
-// It's laid by hand, so that each guide can be undone.
-fn lay_first_try(width: Int, height: Int) -> BrowserTab {
+fn first_try_to_undo(width: Int, height: Int) -> BrowserTab {
   tab = open_phone("/?panel=1")
-  draw(tab, :red, [(50, 50)])
-  draw(tab, :gold, [(53, 39), (54, 12)])
-  draw(tab, :aqua, [(58, 1.5), (95, 29.5)])
-  draw(tab, :blue, [(77, 15), (85, 15)])
+  draw_first_try(tab)
   tab.resize(width, height)
   tab
 }
@@ -34,7 +31,7 @@ fn enlarge_gold(tab: BrowserTab) {
 
 test "four taps on Undo take four steps, though the second puts a guide down" {
   set_time_limit(120s)
-  tab = lay_first_try(412, 785)
+  tab = first_try_to_undo(412, 785)
   for (paper, along) in [(Paper.red, 40.0), (:gold, 30.0), (:aqua, 20.0), (:blue, 70.0)] {
     draw(tab, paper, [(along, along)])
   }
@@ -51,7 +48,7 @@ test "four taps on Undo take four steps, though the second puts a guide down" {
 test "quick taps on Undo all count, on a phone either way up" {
   set_time_limit(120s)
   (width, height) = each((360, 640), (844, 390))
-  tab = lay_first_try(width, height)
+  tab = first_try_to_undo(width, height)
   enlarge_gold(tab)
   scroll_to_pictures(tab, height)
   tap_about(tab, "Undo", [0, 0, 0, 0], 300ms)
@@ -85,7 +82,7 @@ const screens: List<(Int, Int)> = [
 
 test "Undo and Redo stay put through every step, on any screen, however it's scrolled" {
   set_time_limit(600s)
-  tab = lay_first_try(1280, 800)
+  tab = first_try_to_undo(1280, 800)
   scroll = each(Scroll.button_at_top, Scroll.button_at_foot)
   for (width, height) in screens {
     tab.resize(width, height)
@@ -102,7 +99,7 @@ test "Undo and Redo stay put through every step, on any screen, however it's scr
 test "the page is as it was before the run once a guide is picked, or the phone is turned" {
   set_time_limit(120s)
   (width, height) = each((667, 375), (500, 1400))
-  tab = lay_first_try(width, height)
+  tab = first_try_to_undo(width, height)
   before = tab.bounding_box(css("html")).height
   for is_turned in [false, true] {
     tab.press_in(picture(1), "enter")

@@ -1,7 +1,7 @@
 import test_tabs { BrowserTab, css, open_tab, wait }
 import ../helpers {
-  TestClock, board, cells_for, cells_shown, drag, draw, open_four_dots, open_workshop, paper_shown,
-  papers_laid, picture, remove, scoring, tap_about,
+  TestClock, board, cells_for, cells_shown, drag, draw, guides_counted, open_four_dots,
+  open_workshop, paper_shown, papers_laid, picture, remove, scoring, tap_about,
 }
 import ../rules/paper { Paper }
 import ./press { PressClock }
@@ -78,7 +78,7 @@ test "a full panel takes no more guides until one is removed" {
   tab = open_workshop()
   for index in 0..8 { draw(tab, :gold, [(50, 5.0 * F64(index + 1))]) }
   draw(tab, :aqua, [(20, 20)])
-  expect tab.texts(css(".guides h2")) == ["Guides 8 of 8"]
+  expect guides_counted(tab) == 8
   expect cells_shown(tab) == cells_for(1, (_, _) => :gold)
   remove(tab, 8)
   draw(tab, :aqua, [(20, 20)])

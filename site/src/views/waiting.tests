@@ -2,8 +2,8 @@
 import random
 import test_tabs { BrowserTab, css, role }
 import ../helpers {
-  board, cells_shown, drag, draw, first_try, open_four_dots, open_laid, open_workshop, papers_laid,
-  picked, picture, remove, scoring,
+  begin_line, board, cells_shown, drag, draw, first_try, hold_and_let_go, open_four_dots, open_laid,
+  open_workshop, papers_laid, picked, picture, remove, scoring,
 }
 
 with test_tabs
@@ -11,12 +11,10 @@ with test_tabs
 const begun = "M50.0,50.0 50.0,30.0"
 const full_notice = "The panel is full. Remove a guide to make room for your line."
 
-fn begin_line(tab: BrowserTab) {
+fn begin_red_line(tab: BrowserTab) {
   tab.click("Red")
   tab.click("Five turns")
-  tab.press_in(board(), "space")
-  for _ in 0..10 { tab.press("up") }
-  tab.press("space")
+  begin_line(tab)
 }
 
 fn shows_line(tab: BrowserTab) -> Bool { tab.count(css(".drawing > .cord[d^='{begun}']")) == 1 }
@@ -39,7 +37,7 @@ const mirrored_hook = "M50.0,50.0 50.0,30.0 60.0,30.0h0M50.0,50.0 50.0,30.0 40.0
 test "a line waits while a paper and a repeat are chosen, and is shown and laid with them" {
   set_time_limit(120s)
   tab = open_four_dots()
-  begin_line(tab)
+  begin_red_line(tab)
   tab.press("tab")
   expect shows_line(tab)
   for choice in ["Gold", "Mirror"] {
@@ -58,7 +56,7 @@ test "a line waits while a paper and a repeat are chosen, and is shown and laid 
 test "a line waits through a removal and the parade, which doesn't judge it" {
   set_time_limit(120s)
   tab = open_four_dots()
-  begin_line(tab)
+  begin_red_line(tab)
   for step in ["Gold", "Mirror", "Pick guide 2, Gold", "Remove", "Join the parade"] {
     tab.click(step)
   }
@@ -75,7 +73,7 @@ test "a line waits through a removal and the parade, which doesn't judge it" {
 test "a line waits in its own paper while a guide is picked and changed" {
   set_time_limit(120s)
   tab = open_laid(first_try())
-  begin_line(tab)
+  begin_red_line(tab)
   tab.double_click(picture(2))
   expect picked(tab) == "2, Gold" and papers_laid(tab).size == 4 and tab.is_focused(board())
   tab.press("enter")
@@ -93,7 +91,7 @@ test "a line waits in its own paper while a guide is picked and changed" {
 test "Escape drops a drag, the pick and then the line, and Undo a drag, the line and then a step" {
   set_time_limit(120s)
   (tab, key) = (open_laid(first_try()), each("escape", "ctrl+z"))
-  begin_line(tab)
+  begin_red_line(tab)
   for step in [picture(2), "Blue"] { tab.click(step) }
   drag(tab, [(48, 32), (45, 30)])
   tab.press(key)
@@ -113,11 +111,9 @@ test "Escape drops a drag, the pick and then the line, and Undo a drag, the line
 test "an Escape that's held puts the guide down, and leaves the line" {
   set_time_limit(120s)
   tab = open_laid(first_try())
-  begin_line(tab)
+  begin_red_line(tab)
   tab.click(picture(2))
-  tab.key_down("escape")
-  for _ in 0..3 { tab.key_repeat("escape") }
-  tab.key_up("escape")
+  hold_and_let_go(tab, "escape", repeats: 3)
   expect picked(tab) is none and shows_line(tab)
   tab.press("escape")
   expect not shows_line(tab)
@@ -126,7 +122,7 @@ test "an Escape that's held puts the guide down, and leaves the line" {
 test "Undo drops a waiting line, and takes back nothing else" {
   set_time_limit(120s)
   tab = open_four_dots()
-  begin_line(tab)
+  begin_red_line(tab)
   tab.press("tab")
   if each(true, false) { tab.click("Undo") } else { tab.press("ctrl+z") }
   expect not shows_line(tab) and cells_shown(tab) == scoring(4536)
@@ -136,7 +132,7 @@ test "Undo drops a waiting line, and takes back nothing else" {
 
 test "the Undo button drops a line on a panel that has never been drawn on" {
   tab = open_workshop()
-  begin_line(tab)
+  begin_red_line(tab)
   expect shows_line(tab)
   tab.click("Undo")
   expect not shows_line(tab) and tab.is_disabled("Undo")
@@ -147,7 +143,7 @@ test "a line waits for room if another tab has taken the last place" {
   (tab, other) = (open_four_dots(), open_workshop())
   other.set_reduced_motion(true)
   for x in [10.0, 20.0, 30.0] { draw(tab, :blue, [(x, 90)]) }
-  begin_line(tab)
+  begin_red_line(tab)
   draw(other, :aqua, [(90, 90)])
   eight = papers_laid(other)
   tab.press("enter")
@@ -165,7 +161,7 @@ test "a line waits for room if another tab has taken the last place" {
 test "no button but Undo loses a line, whether it's clicked or pressed with the keys" {
   set_time_limit(300s)
   (tab, uses_keys) = (open_four_dots(), each(false, true))
-  begin_line(tab)
+  begin_red_line(tab)
   var names = List<Text>()
   loop {
     tab.press("tab")
@@ -253,9 +249,7 @@ test "after any errands, the keys go on from the line's last corner" {
     tab.click("Red")
     tab.focus(board())
     tab.point_at(board(), 50, 50)
-    tab.press("space")
-    for _ in 0..10 { tab.press("up") }
-    tab.press("space")
+    begin_line(tab)
     errands = List.filled_by(2, _ => Errand.all[rng.below(Errand.all.size)]) + [last]
     for errand in errands {
       run_errand(tab, errand)
@@ -271,7 +265,7 @@ test "after any errands, the keys go on from the line's last corner" {
 
 test "a drag with Shift adds a straight run to a waiting line" {
   tab = open_workshop()
-  begin_line(tab)
+  begin_red_line(tab)
   tab.click("No repeat")
   tab.key_down("shift")
   drag(tab, [(70, 30), (90, 10), (70, 60)])
@@ -283,7 +277,7 @@ test "Escape drops a waiting line wherever the focus is, and so does leaving or 
   set_time_limit(180s)
   tab = open_workshop()
   tab.set_reduced_motion(true)
-  begin_line(tab)
+  begin_red_line(tab)
   tab.press("tab")
   tab.focus("Mirror")
   expect shows_line(tab)
