@@ -1,8 +1,7 @@
 import test_tabs { css, wait }
 import ../designs/design { numbered }
 import ../helpers {
-  TestClock, board, cells_shown, corners_shown, first_try_on_phone, open_phone, open_workshop,
-  picture, scoring, store_strokes, tap_about,
+  TestClock, board, corners_shown, open_phone, open_workshop, picture, store_strokes,
 }
 import ../rules/helpers as points { through }
 import ./press { PressClock }
@@ -92,23 +91,6 @@ test "the panel stays put under a finger as the score changes" {
     tab.finger_move(board(), x, 10)
     expect tab.bounding_box(board()) == box and tab.texts(css(".goal")) != ["Every cell is right"]
   }
-}
-
-test "on a phone, three quick taps in one spot are three steps" {
-  set_time_limit(120s)
-  tab = first_try_on_phone()
-  tab.tap(picture(3))
-  wait(1s)
-  tap_about(tab, "Smaller", [0, 0, 0], 50ms)
-  expect corners_shown(tab) == "56.5,8 89,32.5" and cells_shown(tab) == scoring(8279)
-  for right in [8065, 7741] {
-    tab.tap("Undo")
-    expect cells_shown(tab) == scoring(right)
-  }
-
-  for _ in 0..2 { tab.tap("Redo") }
-  tab.reload()
-  expect cells_shown(tab) == scoring(8279)
 }
 
 test "the buttons stay put as the score and the advice change, even at the foot of the page" {

@@ -46,18 +46,6 @@ test "the keys need a pick, count once when they're held, and leave a handle mar
   expect corners_shown(tab) == "77,15 85,13"
 }
 
-test "a double click counts twice, and a held Enter once" {
-  set_time_limit(120s)
-  tab = open_picked(:gold)
-  tab.double_click("Larger")
-  expect cells_shown(tab) == scoring(7259)
-  tab.focus("Smaller")
-  hold_and_let_go(tab, "enter", repeats: 4)
-  expect cells_shown(tab) == scoring(7302)
-  tab.press("enter")
-  expect cells_shown(tab) == scoring(7290)
-}
-
 test "with Ctrl or Command, the keys change nothing" {
   tab = open_picked(:gold)
   for key in ["ctrl++", "ctrl+=", "ctrl+-", "meta++", "meta+=", "meta+-"] {

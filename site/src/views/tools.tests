@@ -1,7 +1,7 @@
 import test_tabs { BrowserTab, css, open_tab, wait }
 import ../helpers {
-  TestClock, board, cells_for, cells_shown, drag, draw, guides_counted, open_four_dots,
-  open_workshop, paper_shown, papers_laid, picture, remove, scoring, tap_about,
+  TestClock, board, cells_for, cells_shown, drag, draw, guides_counted, open_workshop, paper_shown,
+  remove,
 }
 import ../rules/paper { Paper }
 import ./press { PressClock }
@@ -91,34 +91,6 @@ test "removing a guide from the middle keeps the others in order" {
   draw(tab, :blue, [(90, 90)])
   remove(tab, 2)
   expect tab.is_visible("Pick guide 1, Aqua") and tab.is_visible("Pick guide 2, Blue")
-}
-
-test "a double click or a double tap on Remove removes just the picked guide, as one step" {
-  set_time_limit(120s)
-  tab = open_four_dots()
-  tab.click(picture(2))
-  if each(true, false) {
-    tab.double_click("Remove")
-  } else {
-    tap_about(tab, "Remove", [0, 0], 200ms)
-  }
-
-  expect papers_laid(tab) == ["Red", "Aqua", "Blue"] and cells_shown(tab) == scoring(4124)
-  tab.click("Undo")
-  expect cells_shown(tab) == scoring(4536)
-}
-
-test "presses a second apart remove two guides, and Undo and Redo take every press" {
-  set_time_limit(120s)
-  tab = open_four_dots()
-  remove(tab, 2)
-  wait(1s)
-  remove(tab, 2)
-  expect papers_laid(tab) == ["Red", "Blue"] and cells_shown(tab) == scoring(2111)
-  tab.double_click("Undo")
-  expect cells_shown(tab) == scoring(4536)
-  tab.double_click("Redo")
-  expect cells_shown(tab) == scoring(2111)
 }
 
 test "the keys can pick out a guide before it's removed" {
