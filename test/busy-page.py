@@ -49,7 +49,7 @@ class BusyPage(PlayerTest):
     def test_a_ring_drawn_just_after_undo_is_the_ring_drawn_after_a_pause(self):
         player = self.open(panel="free", strokes=[scribble(seed) for seed in range(7)])
         spots, undo = player.spots_of(ring(120)), player.spot("[aria-label=Undo]")
-        player.drag([player.spot(".drawing")])
+        player.press(".drawing")
         laid = []
         for pause in (0.3, 6):
             player.pause(3)

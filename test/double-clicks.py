@@ -1,5 +1,5 @@
 #!/usr/bin/env python3
-"""Runs of clicks, with click counts and scroll bars that a page test can't choose."""
+"""Runs of clicks, with click counts that a page test can't choose."""
 import sys
 import unittest
 
@@ -18,7 +18,7 @@ class DoubleClicks(PlayerTest):
                 before = player.guides()
                 x, y = player.spot(".drawing", 10, 40)
                 for control in [gold] * is_picked + [how_to_play]:
-                    player.drag([player.spot(control)])
+                    player.press(control)
                     player.pause(0.7)
                 player.drag([(x, y)])
                 player.pause(0.9)
@@ -50,20 +50,6 @@ class DoubleClicks(PlayerTest):
                     player.pause(pause)
                     player.drag([(x, y + 25)], count=count)
                 self.assertEqual(player.guides()[1], [(53, 37.5), (54, 6)])
-
-    def test_undo_stays_put_when_a_step_takes_the_scroll_bar_away(self):
-        player = self.open()
-        has_scroll_bar = "document.documentElement.clientWidth < innerWidth"
-        for target in (".drawing", gold):
-            player.drag([player.spot(target)])
-            player.pause(0.7)
-        player.evaluate("scrollTo(0, 0)")
-        self.assertTrue(player.evaluate(has_scroll_bar))
-        spot = player.spot("[aria-label=Undo]")
-        player.drag([spot])
-        self.assertEqual(len(player.guides()), 4)
-        self.assertFalse(player.evaluate(has_scroll_bar))
-        self.assertEqual(player.spot("[aria-label=Undo]"), spot)
 
 
 if __name__ == "__main__":

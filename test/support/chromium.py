@@ -1,4 +1,4 @@
-"""Drives a real Chromium through its debugging pipe, for the scripts in test/ and slow/."""
+"""Drives a real Chromium through its debugging pipe. Whatever a hand does is in player.py."""
 import fcntl
 import functools
 import http.server
@@ -7,7 +7,6 @@ import os
 import signal
 import subprocess
 import threading
-import time
 
 
 class QuietHandler(http.server.SimpleHTTPRequestHandler):
@@ -79,10 +78,6 @@ class Tab:
         self.call("Page.enable")
         self.call("Page.addScriptToEvaluateOnNewDocument", source=prelude)
         self.call("Page.navigate", url=address)
-        self.settle()
-
-    def settle(self):
-        time.sleep(3)
 
     def call(self, method, **params):
         return self.browser.call(method, params, **self.session)
@@ -92,25 +87,3 @@ class Tab:
 
     def text(self, selector):
         return self.evaluate(f"document.querySelector('{selector}').textContent")
-
-    def click(self, selector, x=50, y=50):
-        """The position is in hundredths of the element's size."""
-        box = self.evaluate(f"document.querySelector('{selector}').getBoundingClientRect().toJSON()")
-        for step in ("mousePressed", "mouseReleased"):
-            self.call("Input.dispatchMouseEvent", type=step, button="left", clickCount=1,
-                      x=box["x"] + box["width"] * x / 100, y=box["y"] + box["height"] * y / 100)
-
-    def tap(self, selector, times):
-        """The taps are all in one spot, and a twentieth of a second apart."""
-        box = self.evaluate(f"document.querySelector('{selector}').getBoundingClientRect().toJSON()")
-        finger = dict(x=box["x"] + box["width"] / 2, y=box["y"] + box["height"] / 2)
-        for _ in range(times):
-            self.call("Input.dispatchTouchEvent", type="touchStart", touchPoints=[finger])
-            self.call("Input.dispatchTouchEvent", type="touchEnd", touchPoints=[])
-            time.sleep(0.05)
-
-    def press(self, *keys):
-        for key in keys:
-            for step in ("keyDown", "keyUp"):
-                self.call("Input.dispatchKeyEvent", type=step, key=key,
-                          windowsVirtualKeyCode=27 if key == "Escape" else 0)

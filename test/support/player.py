@@ -1,7 +1,10 @@
 """A player at the built site, whose hand keeps its own time however slow the machine is."""
 import base64
+import functools
 import json
 import os
+import pathlib
+import subprocess
 import tempfile
 import time
 import unittest
@@ -9,7 +12,15 @@ import zlib
 
 from .chromium import Browser, Tab, serve
 
-site = serve(os.environ["SITE"])
+
+@functools.cache
+def site():
+    """The site's address. `stet test --scripts` has built it, and a script that's run by hand builds it here."""
+    if "SITE" in os.environ:
+        return serve(os.environ["SITE"])
+    project = pathlib.Path(__file__).resolve().parents[2]
+    subprocess.run(["stet", "build"], cwd=project, check=True)
+    return serve(project / "site/tmp/site")
 
 
 def stroke(paper, corners, fold="five"):
@@ -28,10 +39,13 @@ first_try = [
 class Player(Tab):
     """A spot is in pixels from the window's top left corner."""
 
-    def __init__(self, browser, panel, strokes, size, has_touch):
+    def __init__(self, browser, query, size=(1366, 768), has_touch=False, **how):
+        super().__init__(browser, f"{site()}/?{query}", **how)
+        self.use_screen(size, has_touch)
+
+    def use_screen(self, size, has_touch):
+        """On a touch screen the hand is a finger, and otherwise it's a mouse."""
         self.has_touch = has_touch
-        saved = json.dumps(json.dumps(dict(strokes=strokes)))
-        super().__init__(browser, f"{site}/?panel={panel}", f"localStorage['panel-{panel}'] = {saved}")
         self.call("Emulation.setDeviceMetricsOverride", width=size[0], height=size[1],
                   deviceScaleFactor=1, mobile=has_touch)
         self.call("Emulation.setTouchEmulationEnabled", enabled=has_touch)
@@ -90,6 +104,16 @@ class Player(Tab):
             self.act("move", spot)
         self.act("up", spots[-1], count, waits)
 
+    def press(self, selector, x=50, y=50):
+        """Clicks or taps. The position is in hundredths of the element's size."""
+        self.drag([self.spot(selector, x, y)])
+
+    def press_keys(self, *keys, modifiers=0):
+        for key in keys:
+            for step in ("keyDown", "keyUp"):
+                self.call("Input.dispatchKeyEvent", type=step, key=key, modifiers=modifiers,
+                          windowsVirtualKeyCode=27 if key == "Escape" else 0)
+
     def guides(self):
         """The corners of each guide's stroke, in cells, as its picture shows them."""
         self.settle()
@@ -133,9 +157,16 @@ def pixels_of(png):
 
 
 class PlayerTest(unittest.TestCase):
-    def open(self, panel=1, strokes=first_try, size=(1366, 768), has_touch=False):
+    def new_browser(self):
+        """It has nothing saved, and lasts until the test ends."""
         profile = tempfile.TemporaryDirectory(ignore_cleanup_errors=True)
         self.addCleanup(profile.cleanup)
         browser = Browser(profile.name)
         self.addCleanup(browser.kill)
-        return Player(browser, panel, strokes, size, has_touch)
+        return browser
+
+    def open(self, panel=1, strokes=first_try, **screen):
+        """Opens a panel that has these guides, in a new browser."""
+        saved = json.dumps(json.dumps(dict(strokes=strokes)))
+        prelude = f"localStorage['panel-{panel}'] = {saved}"
+        return Player(self.new_browser(), f"panel={panel}", prelude=prelude, **screen)
