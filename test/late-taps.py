@@ -4,7 +4,7 @@ import sys
 import unittest
 
 sys.dont_write_bytecode = True
-from support.player import PlayerTest
+from support.player import PlayerTest, first_try
 
 gold_picture = ".slots > :nth-child(2)"
 larger, done = ".picked-buttons > :first-child", ".picked-buttons > :last-child"
@@ -58,6 +58,27 @@ class LateTaps(PlayerTest):
                     frozen.drag(path, waits=False)
                 frozen.pause(1.5)
                 self.assertEqual((frozen.guides(), frozen.papers()), (idle.guides(), idle.papers()))
+
+    def test_two_undos_and_a_dot_on_a_frozen_page_come_in_order_by_mouse_or_finger(self):
+        for has_touch in (False, True):
+            with self.subTest(has_touch=has_touch):
+                player = self.open(strokes=[], size=(1366, 900))
+                for guide in first_try:
+                    player.press(f"[aria-label={guide['paper'].title()}]")
+                    player.drag(player.spots_of([(it["x"] / 2, it["y"] / 2) for it in guide["points"]]))
+                    player.pause(0.7)
+                player.use_screen((1366, 900), has_touch)
+                self.assertEqual(player.text(".cells"), "7,290 of 10,000 cells")
+
+                undo, dot = player.spot("[aria-label=Undo]"), player.spot(".drawing", 30, 30)
+                player.freeze(1.5)
+                for spot in (undo, undo, dot):
+                    player.drag([spot], waits=False)
+                    player.pause(0.35)
+                player.pause(1.5)
+                self.assertEqual(player.guides()[2:], [[(30, 30)]])
+                self.assertEqual(player.papers(), ["Pick guide 1, Red", "Pick guide 2, Gold", "Pick guide 3, Blue"])
+                self.assertEqual(player.text(".cells"), "3,862 of 10,000 cells")
 
     def test_a_run_on_larger_counts_the_same_whenever_the_page_freezes(self):
         for taps_before in (0, 1):

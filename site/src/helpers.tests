@@ -101,6 +101,13 @@ pub fn draw_first_try(tab: BrowserTab) {
   }
 }
 
+pub fn first_try_on_laptop() -> BrowserTab {
+  tab = open_laid([])
+  tab.resize(1366, 900)
+  draw_first_try(tab)
+  tab
+}
+
 // There's nothing to undo.
 pub fn open_laid(strokes: [Stroke], has_motion: Bool = false) -> BrowserTab {
   tab = open_workshop()

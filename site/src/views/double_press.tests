@@ -4,9 +4,9 @@
 import test_tabs { BoundingBox, BrowserTab, css, role, wait }
 import ../helpers {
   Hand, TestClock, begin_line, board, cells_shown, choices, corners_shown, first_try,
-  first_try_on_phone, guides_counted, hold_and_let_go, middle_of, open_four_dots, open_laid,
-  open_picked, open_workshop, papers_laid, picked, picture, press_at, remove, saved_strokes,
-  scoring, scroll_to_foot, store_strokes, tap_about,
+  first_try_on_laptop, first_try_on_phone, guides_counted, hold_and_let_go, middle_of,
+  open_four_dots, open_laid, open_phone, open_picked, open_workshop, papers_laid, picked, picture,
+  press_at, remove, saved_strokes, scoring, scroll_to_foot, store_strokes, tap_about,
 }
 import ../rules/adjust { larger }
 import ../rules/helpers as points { at, through }
@@ -204,6 +204,14 @@ test "three quick taps on the arrow go three panels on" {
   expect tab.address() == "/?panel=4"
 }
 
+test "three quick taps on the other arrow go three panels back" {
+  set_time_limit(120s)
+  tab = open_phone("/?panel=4")
+  tab.resize(390, 664)
+  tap_about(tab, "Previous panel", [0, 0, 0], 250ms)
+  expect tab.address() == "/?panel=1"
+}
+
 // Larger will come up where Gold's picture is.
 fn open_over_larger() -> BrowserTab {
   tab = first_try_on_phone()
@@ -314,6 +322,24 @@ test "a double tap on a picture doesn't move the guide, even if it slides" {
   press_at(tab, :finger, spot, slide: 8)
   expect picked(tab) == "2, Gold" and cells_shown(tab) == scoring(7290)
   expect saved_strokes(tab) == first_try()
+}
+
+test "a double click that slips from Redo onto Clear doesn't clear, but a later click there does" {
+  set_time_limit(120s)
+  tab = first_try_on_laptop()
+  tab.click("Undo")
+  wait(1s)
+  edge = middle_of(tab, "Redo") + xy(tab.bounding_box("Redo").width / 2.0 - 3.0, 0)
+  press_at(tab, :mouse, edge)
+  wait(200ms)
+  press_at(tab, :mouse, edge + xy(15, 0))
+  expect guides_counted(tab) == 4 and cells_shown(tab) == scoring(7290)
+  wait(1s)
+  press_at(tab, :mouse, edge + xy(15, 0))
+  expect guides_counted(tab) == 0
+  wait(1s)
+  tab.click("Undo")
+  expect cells_shown(tab) == scoring(7290)
 }
 
 table Stage | address: Str {

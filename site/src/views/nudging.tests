@@ -1,8 +1,9 @@
 // Adjusting a guide with the keys.
-import test_tabs { BrowserTab, css }
+import test_tabs { BrowserTab, css, wait }
 import ../helpers {
-  board, cells_shown, corners_shown, drag_and_let_go, first_try, hold, hold_and_let_go, open_picked,
-  open_workshop, papers_laid, picked, picture, saved_strokes, scoring, store_strokes,
+  board, cells_shown, corners_shown, drag_and_let_go, first_try, first_try_on_laptop,
+  guides_counted, hold, hold_and_let_go, open_picked, open_workshop, papers_laid, picked, picture,
+  saved_strokes, scoring, store_strokes,
 }
 
 with test_tabs
@@ -33,6 +34,21 @@ test "the keys alone move, bend and remove a guide" {
   expect cells_shown(tab) == scoring(7290) and tab.is_disabled("Undo")
   press_all(tab, "delete delete")
   expect papers_laid(tab) == ["Red", "Aqua", "Blue"] and cells_shown(tab) == scoring(6313)
+}
+
+test "Backspace removes nothing, and a click on Larger takes the arrows from the panel" {
+  set_time_limit(120s)
+  tab = first_try_on_laptop()
+  tab.click(picture(2))
+  tab.press("backspace")
+  expect guides_counted(tab) == 4
+  tab.click("Larger")
+  tab.press("left")
+  expect corners_shown(tab) == "53,38.5 54,10" and cells_shown(tab) == scoring(7302)
+  wait(1s)
+  tab.click(picture(2))
+  tab.press("left")
+  expect corners_shown(tab) == "51,38.5 52,10" and cells_shown(tab) == scoring(7319)
 }
 
 test "Space steps through the handles from the start, and then back to the whole guide" {

@@ -2,8 +2,8 @@
 import test_tabs { BrowserTab, css }
 import ../helpers {
   begin_line, cells_for, cells_shown, corners_shown, drag, drag_and_let_go, draw, first_try,
-  hold_and_let_go, open_laid, open_picked, open_workshop, papers_laid, picked, picture,
-  saved_strokes, scoring, store_strokes,
+  first_try_on_laptop, guides_counted, hold_and_let_go, open_laid, open_picked, open_workshop,
+  papers_laid, picked, picture, saved_strokes, scoring, store_strokes,
 }
 import ../rules/helpers as points { through }
 
@@ -61,6 +61,35 @@ test "a dot in the middle stays there, which is no step and keeps Redo" {
   expect corners_shown(tab) == "50,50" and tab.is_disabled("Undo")
   tab.click("Redo")
   expect cells_shown(tab) == scoring(7302)
+}
+
+test "Larger needn't restore what Smaller changed, but Undo does" {
+  set_time_limit(120s)
+  tab = first_try_on_laptop()
+  draw(tab, :gold, [(65.5, 50)])
+  expect cells_shown(tab) == scoring(7289)
+  for step in [picture(5), "Smaller"] { tab.click(step) }
+  expect shown(tab) == ("65,50", scoring(7289))
+  tab.click("Larger")
+  expect shown(tab) == ("66,50", scoring(7287))
+  for _ in 0..2 { tab.click("Undo") }
+  expect corners_shown(tab) == "65.5,50"
+}
+
+test "a line near the middle keeps its size, with no message and no step" {
+  set_time_limit(120s)
+  tab = first_try_on_laptop()
+  draw(tab, :red, [(45.5, 45.5), (54.5, 54.5)])
+  tab.click(picture(5))
+  advice = tab.texts(css(".advice"))
+  for step in ["Larger", "Smaller"] {
+    tab.click(step)
+    expect shown(tab) == ("45.5,45.5 54.5,54.5", scoring(7136))
+    expect tab.texts(css(".advice")) == advice
+  }
+
+  tab.click("Undo")
+  expect guides_counted(tab) == 4 and cells_shown(tab) == scoring(7290)
 }
 
 test "the keys do nothing during a drag, and a waiting line waits through them" {
