@@ -7,6 +7,7 @@ import ./designs/design { Number }
 import ./designs/project { Project }
 import ./views/parade { Parade }
 import ./views/press { PressClock, Stamps }
+import ./views/press_listener { listen_to_presses }
 import ./views/session { session }
 import ./views/welcome { Welcome }
 import ./views/workshop { Workshop }
@@ -15,6 +16,8 @@ with PressClock = Stamps {}
 
 // This is 0 until a numbered panel has been opened.
 live latest = storage.slot("latest", 0, shows_notice: false)
+
+task listen { await listen_to_presses() }
 
 view Page() {
   live project = Project.from_slug(router.query("panel") else "")

@@ -1,4 +1,4 @@
-// Every page test of a double press, or of a longer run of presses, is here. That Undo and Redo
+// Every test of a double press, or of a longer run of presses, is here. That Undo and Redo
 // stay put meanwhile is in steady.tests, and test/double-clicks.py chooses the browser's click
 // counts.
 import test_tabs { BoundingBox, BrowserTab, css, role, wait }
@@ -13,9 +13,25 @@ import ../rules/helpers as points { at, through }
 import ../rules/paper { Paper }
 import ../rules/stroke { Stroke }
 import ../rules/vector { Vector, xy }
-import ./press { PressClock }
 
 with test_tabs, PressClock = TestClock {}
+
+test "a click that the browser calls the second is one, however slow, but a later one isn't" {
+  first = Press { number: 1 }
+  expect repeats(Press { number: 2, time: 900 }, first, 2)
+  expect not repeats(Press { number: 2, time: 900 }, first, 1)
+  for clicks in [2, 3] {
+    expect not repeats(Press { number: 3, time: 900 }, first, clicks)
+  }
+}
+
+test "a double press reaches just 0.6 seconds and 30 pixels" {
+  first = Press { number: 1 }
+  farthest = Press { number: 3, time: 600, spot: xy(18, -24) }
+  expect repeats(farthest, first, 1) and not repeats(first, first, 1)
+  expect not repeats(Press { ..farthest, time: 601 }, first, 1)
+  expect not repeats(Press { ..farthest, spot: xy(19, -24) }, first, 1)
+}
 
 // However a hand presses a guide's picture, Remove or Done, that's all that it presses.
 

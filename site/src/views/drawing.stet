@@ -4,10 +4,11 @@ import ../rules/trace { Trace }
 import ../rules/vector { Vector, center, panel_size }
 import ./adjusting { adjuster }
 import ./cord { Cord }
+import ./double_press { asks_for }
 import ./input { arrow_move, position_of }
 import ./paths { stroke_path, svg_path }
 import ./picked { PickedGuide }
-import ./pointer { Act, pointer_queue }
+import ./pointer { Act, panel_pointer }
 import ./session { session }
 
 pub view DrawingLayer(work: session) {
@@ -21,7 +22,7 @@ pub view DrawingLayer(work: session) {
 
   live is_adjusting = work.picked is not none
   live hand = adjuster(work)
-  live pointer = pointer_queue(on.act: follow(value))
+  live pointer = panel_pointer(on.act: follow(value))
 
   // A line that a pointer was drawing waits like any other, and the keys go on from its end.
   task stand_by {
@@ -105,6 +106,8 @@ pub view DrawingLayer(work: session) {
     role="application"
     tabindex="0"
     aria-label="Your panel"
+    data-double-press={asks_for([:shield])}
+    data-takes-taps-itself
     on.pointerdown={@pointer.hear(:down, event)}
     on.mousedown={@pointer.hear_button(event)}
     on.pointermove={@pointer.hear(:move, event)}

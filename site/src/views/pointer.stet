@@ -1,14 +1,14 @@
 // Hands the panel its pointer events as a page that kept up would get them: every move, each after
 // any tap that came before it, and none of the rest of a double press.
 import browser
-import ./press as presses { Press }
+import ./double_press
+import ./late_taps { Heard, Phase, tap_queue }
+import ./press as presses
 
-pub type Phase = down | move | up | cancel
 pub data Act { phase: Phase, event: PointerEvent }
 
-pub helper pointer_queue(on.act: Act) {
-  // Each has the press that was the latest when it was heard.
-  var waiting = Deque<(Act, Press)>()
+pub helper panel_pointer(on.act: Act) {
+  live queue = tap_queue(on.turn: hand_on(value))
 
   // This is the mouse's event, if that was the last pointer to come down.
   var mouse: PointerEvent? = none
@@ -18,33 +18,19 @@ pub helper pointer_queue(on.act: Act) {
       @mouse = if event.touch { none } else { event }
     }
 
-    for part in if phase == :move { moves_in(event) } else { [event] } {
-      @waiting.push_back((Act { phase, event: part }, presses.latest))
-    }
-
-    catch_up()
+    @queue.add(phase, if phase == :move { moves_in(event) } else { [event] })
   }
 
   // A slow second click is known for one only now, just after its pointer has come down.
   pub fn hear_button(event: PointerEvent) {
-    if presses.repeats_counted(presses.latest, clicks: event.click_count) and @mouse is some(down) {
+    if double_press.is_rest(presses.latest, clicks: event.click_count) and @mouse is some(down) {
       hear(:cancel, down)
     }
   }
 
-  task follow_taps {
-    restart on presses.unheard
-
-    catch_up()
-  }
-
-  fn catch_up() {
-    while @waiting.first() is some((_, press))
-        and presses.unheard.all(tap => tap.number > press.number) {
-      (act, _) = @waiting.pop_front() else return
-      if act.phase == :down and presses.repeats_counted(press) { continue }
-      on.act(Act { ..act, event: on_panel(act.event) })
-    }
+  fn hand_on(heard: Heard) {
+    if heard.phase == :down and double_press.is_rest(heard.press) { return }
+    on.act(Act { phase: heard.phase, event: on_panel(heard.event) })
   }
 }
 

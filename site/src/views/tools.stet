@@ -3,6 +3,7 @@ import icons { Icon }
 import ../rules/bench { most_guides }
 import ../rules/stroke { Fold, Stroke }
 import ../rules/vector { xy }
+import ./double_press { asks_for }
 import ./paths { stroke_path, svg_path }
 import ./session { Aid, session }
 import ./steady { steadier }
@@ -72,7 +73,7 @@ pub view GuideList(work: session, steady: steadier) {
       </Tool>
       <Tool
         label="Clear the panel"
-        class="clear single-press"
+        data-double-press={asks_for([:shield, :drop_what_follows])}
         disabled={@strokes.is_empty()}
         on.click={work.change(:clear)}
       >
@@ -99,11 +100,12 @@ view GuideButton(work: session, steady: steadier, index: Size, stroke: Stroke) {
   }
 
   <button
-    class="plain tile single-press"
+    class="plain tile"
     class.pale={stroke.paper == :black}
     aria-label="Pick guide {index + 1}, {stroke.paper.label}"
     aria-pressed={work.picked == index}
     data-tip="Adjust or remove this guide"
+    data-double-press={asks_for([:drop_what_follows])}
     on.pointerenter={work.single_out(index)}
     on.pointerleave={work.single_out(none)}
     on.focus={work.single_out(index)}

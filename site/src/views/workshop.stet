@@ -9,6 +9,7 @@ import ../designs/design { Design, last_number }
 import ../rules/advice { adjusting_advice, advice, free_advice, reason_for }
 import ../rules/score { score }
 import ./board { Board }
+import ./double_press { asks_for }
 import ./picked { PickedButtons }
 import ./scoreboard { Scoreboard }
 import ./session { session }
@@ -108,7 +109,11 @@ view Heading(design: Design?, on.help) {
       <h1>"Free panel"</h1>
     }
     <Link label="All panels" href="?"><Icon name={icons.layout_grid}/></Link>
-    <Tool label="How to play" class="single-press" on.click={on.help()}>
+    <Tool
+      label="How to play"
+      data-double-press={asks_for([:drop_what_follows])}
+      on.click={on.help()}
+    >
       <Icon name={icons.circle_question_mark}/>
     </Tool>
   </header>
@@ -116,12 +121,20 @@ view Heading(design: Design?, on.help) {
 
 view Neighbors(number: Int) {
   if number > 1 {
-    <Link label="Previous panel" class="neighbor" href="?panel={number - 1}">
+    <Link
+      label="Previous panel"
+      data-double-press={asks_for([:count_each_press])}
+      href="?panel={number - 1}"
+    >
       <Icon name={icons.chevron_left}/>
     </Link>
   }
   if number < last_number {
-    <Link label="Next panel" class="neighbor" href="?panel={number + 1}">
+    <Link
+      label="Next panel"
+      data-double-press={asks_for([:count_each_press])}
+      href="?panel={number + 1}"
+    >
       <Icon name={icons.chevron_right}/>
     </Link>
   }
