@@ -126,6 +126,18 @@ test "a second finger, a paper's key and Redo do nothing to a drag" {
   expect cells_shown(tab) == scoring(7358)
 }
 
+test "a finger whose guide was put down under it doesn't stop the next one from adjusting" {
+  set_time_limit(120s)
+  tab = open_picked(:gold)
+  tab.finger_down(board(), 48, 32)
+  for _ in 0..2 { tab.press("escape") }
+  if each(true, false) { tab.finger_up() } else { tab.cancel_touch() }
+  expect picked(tab) is none and saved_strokes(tab) == first_try()
+  tab.press_in(picture(2), "enter")
+  drag_and_let_go(tab, [(48, 32), (45, 30)])
+  expect cells_shown(tab) == scoring(7358)
+}
+
 test "on a full panel, a handle stays where it last fitted, and the page says why" {
   set_time_limit(120s)
   crowded = through([(50.0, 50.0)] + List.filled_by(119, step => (10.0, 50.0 - F64(step) / 4.0)))

@@ -9,7 +9,7 @@ import ../rules/score { Target }
 import ../rules/vector { panel_size }
 import ./canvas { Canvas, Surface, prefers_stillness }
 import ./design_picture { DesignPicture }
-import ./drawing { DrawingLayer }
+import ./drawing_layer { DrawingLayer }
 import ./session { session }
 
 pub view Board(work: session) {

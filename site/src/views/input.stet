@@ -1,7 +1,7 @@
 // What the panel's pointer and key events mean, in cells.
 import ../rules/vector { Vector, panel_size, xy }
 
-pub fn position_of(event: PointerEvent) -> Vector {
+pub fn pointed_at(event: PointerEvent) -> Vector {
   xy(event.x, event.y) * (panel_size / event.width)
 }
 

@@ -5,9 +5,9 @@ import ./double_press
 import ./late_taps { Heard, Phase, tap_queue }
 import ./press as presses
 
-pub data Act { phase: Phase, event: PointerEvent }
+pub data PointerAct { phase: Phase, event: PointerEvent }
 
-pub helper panel_pointer(on.act: Act) {
+pub helper panel_pointer(on.act: PointerAct) {
   live queue = tap_queue(on.turn: hand_on(value))
 
   // This is the mouse's event, if that was the last pointer to come down.
@@ -30,7 +30,7 @@ pub helper panel_pointer(on.act: Act) {
 
   fn hand_on(heard: Heard) {
     if heard.phase == :down and double_press.is_rest(heard.press) { return }
-    on.act(Act { phase: heard.phase, event: on_panel(heard.event) })
+    on.act(PointerAct { phase: heard.phase, event: on_panel(heard.event) })
   }
 }
 
