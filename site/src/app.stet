@@ -34,7 +34,7 @@ view Page() {
 view OpenPanel(project: Project) {
   live work = session(project)
   live wants_parade = router.query("parade") is not none
-  live is_bare = @work.bench.strokes.is_empty()
+  live is_bare = @work.guides.bench.strokes.is_empty()
 
   // Otherwise the address would send the panel off to the parade at its first guide.
   task turn_back {
@@ -51,7 +51,7 @@ view OpenPanel(project: Project) {
 
   // A toast that has a button goes when its task stops, so it's never left over another panel.
   task warn {
-    run while @work.has_unreadable_save
+    run while @work.guides.has_unreadable_save
 
     notice = "This panel's saved guides couldn't be read."
     _ = await toasts.show_with_button(notice, "OK", kind: :warning, duration: 0s)

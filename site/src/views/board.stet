@@ -66,12 +66,12 @@ view MarksLayer(work: session, target: Target) {
   live judged = if work.aids.has(:misses) { work.shown_panel.guides } else { [] }
 
   task paint {
-    restart on @surface?.width, work.bench.strokes.is_empty(), @judged, work.aids
+    restart on @surface?.width, work.guides.bench.strokes.is_empty(), @judged, work.aids
 
     pen = (@surface else return).wiped()
 
     // While the panel is bare, the design itself shows through.
-    if work.bench.strokes.is_empty() { return }
+    if work.guides.bench.strokes.is_empty() { return }
     if work.aids.has(:misses) { paint_misses(pen, work.shown_panel, target) }
     if work.aids.has(:outline) { paint_chalk_outline(pen, target) }
   }

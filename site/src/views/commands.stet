@@ -36,8 +36,8 @@ pub fn commands_for(work: session) -> List<Command<Shortcut>> {
 
 pub fn run(work: session, shortcut: Shortcut) {
   match shortcut {
-    :undo => work.change(:undo)
-    :redo => work.change(:redo)
+    :undo => work.undo()
+    :redo => work.redo()
     :cancel => {
       // So the keys can go straight on with a waiting line.
       if work.picked is not none { Window.focus("panel") }

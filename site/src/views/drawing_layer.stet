@@ -36,7 +36,7 @@ pub view DrawingLayer(work: session) {
   <svg
     id="panel"
     class="drawing"
-    class.full={work.bench.is_full()}
+    class.full={work.guides.bench.is_full()}
     viewBox="0 0 {panel_size} {panel_size}"
     role="application"
     tabindex="0"
@@ -59,13 +59,13 @@ pub view DrawingLayer(work: session) {
     }
     if work.singled_out is some(index)
         and work.picked != index
-        and work.bench.strokes.get(index) is some(stroke) {
+        and work.guides.bench.strokes.get(index) is some(stroke) {
       <Cord path={stroke_path(stroke)} color={stroke.paper.color}/>
     }
     if work.trace is some(trace) {
       loose_end = if @drawing.loose_end is some(tip) { [tip].list() } else { [] }
       <Cord path={svg_path(trace.path + loose_end, work.fold)} color={work.paper.color}/>
-    } else if @drawing.tip is some(tip) and not work.bench.is_full() {
+    } else if @drawing.tip is some(tip) and not work.guides.bench.is_full() {
       <Cord path={svg_path([tip], work.fold)} color={work.paper.color}/>
     }
     if work.picked_stroke is some(stroke) {

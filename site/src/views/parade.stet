@@ -14,7 +14,7 @@ import ./scoreboard { goal }
 import ./session { session }
 
 pub view Parade(work: session) {
-  <Scene panel={work.bench.panel} label="Your panel, dancing in the parade">
+  <Scene panel={work.guides.bench.panel} label="Your panel, dancing in the parade">
     if work.design is some(design) {
       <Verdict work={work} design={design}/>
     } else {
@@ -40,7 +40,7 @@ pub view Parade(work: session) {
 
 fn save_picture(work: session) {
   name = "paper-fringe-{work.slug}.png"
-  if await portrait_of(work.bench.panel) is some(picture) {
+  if await portrait_of(work.guides.bench.panel) is some(picture) {
     Files.download(File([picture], name, type: "image/png"))
   } else {
     toasts.show("This browser couldn't make the picture.", kind: :error)
@@ -95,7 +95,9 @@ view Verdict(work: session, design: Design) {
       <p class="percent">{as_percent(work.right)}</p>
       <p class="cells">"{work.right.with_commas()} of {cell_count.with_commas()} cells"</p>
       <p class="goal">{goal(work.right)}</p>
-      if work.best > work.right { <p class="goal">"Your best is {as_percent(work.best)}"</p> }
+      if work.guides.best > work.right {
+        <p class="goal">"Your best is {as_percent(work.guides.best)}"</p>
+      }
     </div>
   </div>
 }

@@ -1,16 +1,13 @@
 // The state of the work on one panel, which the workshop's views share.
 import ../designs/project { Project }
 import ../rules/adjust { Handle, Refusal, handles_of, larger, smaller }
-import ../rules/bench { Bench }
 import ../rules/drag { Drag, Grip }
 import ../rules/paper { Paper }
 import ../rules/score { score }
 import ../rules/stroke { Fold, Stroke }
 import ../rules/trace { Trace }
 import ../rules/vector { Vector }
-import ./saved { saved_work }
-
-pub type Step = add(Stroke) | adjust(Size, Stroke) | remove(Size) | clear | undo | redo
+import ./guides { Step, saved_guides }
 
 // The helps that can be drawn over the panel.
 pub table Aid | label: Str | tip: Str {
@@ -23,8 +20,7 @@ pub helper session(project: Project) {
   pub live slug = project.slug()
   pub live design = project.design()
   pub live papers: List<Paper> = @design?.papers() else Paper.all
-  live saved = saved_work(project, on.outside_change: follow_other_tab())
-  pub var bench = Bench(@saved.strokes)
+  pub live guides = saved_guides(project, on.outside_change: put_down())
 
   // These two are chosen for drawing, and are kept while a guide is picked.
   pub var paper = @papers[0]
@@ -39,7 +35,7 @@ pub helper session(project: Project) {
 
   // This is the guide that's being adjusted.
   pub var picked: Size? = none
-  pub live picked_stroke = @picked.map(index => @bench.strokes[index])
+  pub live picked_stroke = @picked.map(index => @guides.bench.strokes[index])
   pub live shown_paper = @picked_stroke?.paper else @paper
   pub live shown_fold = @picked_stroke?.fold else @fold
 
@@ -58,7 +54,7 @@ pub helper session(project: Project) {
   pub live shown_mark = @mark.map(handle => @drag?.renumbered(handle) else handle)
 
   // The other guides are measured once for a whole drag.
-  live others = @picked.map(index => @bench.panel.without(index))
+  live others = @picked.map(index => @guides.bench.panel.without(index))
   live dragged = if @drag is some(drag) and drag.stroke != drag.start { drag.stroke } else { none }
 
   // This is the panel that letting go would give.
@@ -67,16 +63,18 @@ pub helper session(project: Project) {
       and @others is some(others) {
     others.with_guide(index, stroke.guide())
   } else {
-    @bench.panel
+    @guides.bench.panel
   }
 
-  pub live right = if @design is some(design) { score(@bench.panel, design.target) } else { 0 }
-  pub live best = @saved.best
-  pub live has_unreadable_save = @saved.is_unreadable
+  pub live right = if @design is some(design) {
+    score(@guides.bench.panel, design.target)
+  } else {
+    0
+  }
 
   // While there's a drag or a line, that's the thing to undo, and there's nothing to redo.
-  pub live can_undo = @drag is not none or @trace is not none or @bench.can_undo()
-  pub live can_redo = @drag is none and @trace is none and @bench.can_redo()
+  pub live can_undo = @drag is not none or @trace is not none or @guides.bench.can_undo()
+  pub live can_redo = @drag is none and @trace is none and @guides.bench.can_redo()
 
   pub fn choose_paper(chosen: Paper) {
     if @picked_stroke is some(stroke) {
@@ -104,7 +102,7 @@ pub helper session(project: Project) {
   pub fn pin_corner(corner: Vector) {
     if edit @trace is some(line) {
       line.pin(corner)
-    } else if not @bench.is_full() {
+    } else if not @guides.bench.is_full() {
       @trace = Trace(corner)
     }
   }
@@ -115,6 +113,7 @@ pub helper session(project: Project) {
     }
   }
 
+  // If another tab has taken the last place, the line goes on waiting.
   pub fn finish_line() {
     if @trace is some(line) { change(:add(line.stroke(@paper, @fold))) }
   }
@@ -177,8 +176,9 @@ pub helper session(project: Project) {
     @mark = @shown_mark
     ended = @drag.take() else return
     @is_sweeping = false
-    adjust(ended.stroke)
-    if @picked is not none { @refusal = ended.refusal }
+
+    // If the handle was held back, the reason stays up to be read.
+    if @picked is some(index) { change(:adjust(index, ended.stroke), keeps_refusal: true) }
   }
 
   pub fn drop_drag() {
@@ -197,54 +197,38 @@ pub helper session(project: Project) {
     }
   }
 
-  pub fn change(step: Step) {
-    // With no step to take, nothing is saved either, since that would replace an unreadable save.
-    if (step is :undo and not @can_undo) or (step is :redo and not @can_redo) { return }
-    if step is :undo and (@drag is not none or @trace is not none) {
-      if @drag is not none { drop_drag() } else { @trace = none }
-      return
+  pub fn undo() {
+    if @drag is not none {
+      drop_drag()
+    } else if @trace is not none {
+      @trace = none
+    } else if @can_undo {
+      change(:undo)
     }
+  }
 
+  pub fn redo() {
+    if @can_redo { change(:redo) }
+  }
+
+  pub fn clear() { change(:clear) }
+
+  // Every step goes through here, so that the line and the pick can follow it.
+  fn change(step: Step, keeps_refusal: Bool = false) {
     @singled_out = none
-    @refusal = none
-
-    // A tab that was frozen may have missed another's work. A new line can be added to that, but
-    // any other step was meant for the guides that were showing.
-    shown = copy @bench.strokes
-    @saved.read_again()
-    if @bench.strokes != shown and step is not :add(_) { return }
-
-    match step {
-      // Another tab has taken the last place, so the line waits.
-      :add(_) if @bench.is_full() => return
-      :add(stroke) => {
-        @bench.add(stroke)
-        @trace = none
-      }
-      :adjust(index, stroke) if stroke == shown[index] => return
-      :adjust(index, stroke) => @bench.adjust(index, stroke)
-      :remove(index) => @bench.remove(index)
-      :clear => @bench.clear()
-      :undo => @bench.undo()
-      :redo => @bench.redo()
-    }
-
-    if @bench.strokes.size != shown.size { put_down() }
-    if @picked is some(index) and @mark is some(mark) {
-      stroke = @bench.strokes[index]
-      is_renumbered = step is :undo | :redo and stroke.points.size != shown[index].points.size
-      if is_renumbered or not mark.is_on(stroke) { @mark = none }
-    }
-
-    @saved.keep_strokes(@bench.strokes)
+    if not keeps_refusal { @refusal = none }
+    before = copy @guides.bench.strokes
+    if not @guides.take_step(step) { return }
+    if step is :add(_) { @trace = none }
+    if @guides.bench.strokes.size != before.size { put_down() } else { mend_mark(step, before) }
   }
 
-  pub fn keep_best() { @saved.keep_best(@right) }
-
-  // The history starts again, or Undo would wipe out the other tab's work.
-  fn follow_other_tab() {
-    if @saved.strokes == @bench.strokes { return }
-    put_down()
-    @bench = Bench(@saved.strokes)
+  fn mend_mark(step: Step, before: [Stroke]) {
+    (some(index), some(handle)) = (@picked, @mark) else return
+    stroke = @guides.bench.strokes[index]
+    is_renumbered = step is :undo | :redo and stroke.points.size != before[index].points.size
+    if is_renumbered or not handle.is_on(stroke) { @mark = none }
   }
+
+  pub fn keep_best() { @guides.keep_best(@right) }
 }

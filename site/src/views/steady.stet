@@ -2,7 +2,9 @@
 // guide's buttons. This moves the page to make up for it, so that a run of presses all land.
 import browser
 import ../rules/vector { Vector, xy }
-import ./session { Step, session }
+import ./session { session }
+
+pub type Direction = undo | redo
 
 // The page stays moved until `release`, since moving it back could also be under a finger.
 pub helper steadier(work: session) {
@@ -15,12 +17,12 @@ pub helper steadier(work: session) {
   // The page can be scrolled at least this far, however short it has become.
   pub var reach = 0.0
 
-  pub action change(step: Step) {
+  pub action step(direction: Direction) {
     queue if running
 
     before = buttons_spot()
     was_adjusting = work.picked is not none
-    work.change(step)
+    if direction == :undo { work.undo() } else { work.redo() }
     if was_adjusting and work.picked is none { @keeps_layout = true }
     await next_draw()
 

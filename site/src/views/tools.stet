@@ -60,22 +60,22 @@ pub view AidPicker(work: session) {
 }
 
 pub view GuideList(work: session, steady: steadier) {
-  live strokes = work.bench.strokes
+  live strokes = work.guides.bench.strokes
 
   <section class="guides" aria-label="Guides" tabindex="-1">
     <header>
       <h2>"Guides " <span>"{@strokes.size} of {most_guides}"</span></h2>
-      <Tool label="Undo" disabled={not work.can_undo} on.click={steady.change(:undo)}>
+      <Tool label="Undo" disabled={not work.can_undo} on.click={steady.step(:undo)}>
         <Icon name={icons.undo_2}/>
       </Tool>
-      <Tool label="Redo" disabled={not work.can_redo} on.click={steady.change(:redo)}>
+      <Tool label="Redo" disabled={not work.can_redo} on.click={steady.step(:redo)}>
         <Icon name={icons.redo_2}/>
       </Tool>
       <Tool
         label="Clear the panel"
         data-double-press={asks_for([:shield, :drop_what_follows])}
         disabled={@strokes.is_empty()}
-        on.click={work.change(:clear)}
+        on.click={work.clear()}
       >
         <Icon name={icons.trash_2}/>
       </Tool>

@@ -62,7 +62,7 @@ pub view Workshop(work: session) {
       <Prompt work={work}/>
       <button
         class="primary join"
-        disabled={work.bench.strokes.is_empty()}
+        disabled={work.guides.bench.strokes.is_empty()}
         on.click={router.push("?panel={work.slug}&parade")}
       >
         <Icon name={icons.drum}/>"Join the parade"
@@ -76,8 +76,8 @@ pub view Workshop(work: session) {
 
 // The focus stays here when Remove or Done goes, so that a second Enter presses nothing.
 view Prompt(work: session) {
-  live next_step =
-    work.design.map(design => advice(work.bench, design.target)) else free_advice(work.bench)
+  live next_step = work.design.map(design => advice(work.guides.bench, design.target))
+    else free_advice(work.guides.bench)
 
   <div id="prompt" class="prompt" tabindex="-1">
     if work.picked is not none {
@@ -89,7 +89,7 @@ view Prompt(work: session) {
         {reason_for(refusal)}
       } else if work.picked is not none {
         {adjusting_advice(work.shown_mark)}
-      } else if work.trace is not none and work.bench.is_full() {
+      } else if work.trace is not none and work.guides.bench.is_full() {
         "The panel is full. Remove a guide to make room for your line."
       } else if work.trace?.is_out_of_cord() == true {
         "That's the end of the cord, so let go to lay it."
