@@ -36,17 +36,19 @@ pub helper adjuster(work: session) {
   fn press(event: PointerEvent) {
     if event.button != 0 or (@grab?.id else event.id) != event.id { return }
     end_hold()
-    stroke = work.picked_stroke else return
+    stroke = work.pick.stroke else return
     pointer = if event.touch or event.pen { Pointer.finger } else { Pointer.mouse }
     (spot, pixel) = (pointed_at(event), panel_size / event.width)
     @grab = Grab { id: event.id, spot, slack: pointer.slack * pixel }
-    work.begin_drag(grip_at(stroke, spot, pointer.reach * pixel))
+    work.drag.begin(grip_at(stroke, spot, pointer.reach * pixel))
   }
 
   fn move(event: PointerEvent) {
     if @grab is some(grab) and grab.id == event.id {
       offset = pointed_at(event) - grab.spot
-      if work.is_sweeping or offset.length() >= grab.slack { work.pull(offset, is_sweeping: true) }
+      if work.drag.is_sweeping or offset.length() >= grab.slack {
+        work.drag.pull(offset, is_sweeping: true)
+      }
     }
   }
 
@@ -59,29 +61,29 @@ pub helper adjuster(work: session) {
   fn interrupt(event: PointerEvent) {
     if @grab?.id != event.id { return }
     @grab = none
-    work.drop_drag()
+    work.drag.drop()
   }
 
   // An arrow is a drag that lasts until it's let go, so a held one is one step.
   pub fn press_key(event: KeyEvent) {
-    if work.picked is none { return }
+    if not work.is_adjusting { return }
     if event.ctrl or event.meta or event.alt or event.key is "Shift" | "Escape" { return }
     if event.key == " " or arrow_move(event) is not none { event.prevent_default() }
     if @grab is not none { return }
     if not event.repeat { begin_key(event) }
     if edit @held is some(held) and held.key == event.key and arrow_move(event) is some(way) {
       held.offset += way
-      work.pull(held.offset, is_sweeping: event.repeat)
+      work.drag.pull(held.offset, is_sweeping: event.repeat)
     }
   }
 
   // A quick typist presses the next key before the arrow is up.
   fn begin_key(event: KeyEvent) {
     end_hold()
-    if event.key == " " { work.mark_next() }
+    if event.key == " " { work.pick.mark_next() }
     if arrow_move(event) is not none {
       @held = Hold { key: event.key }
-      work.begin_drag(work.mark.map(handle => Grip.handle(handle)) else as_drawn)
+      work.drag.begin(work.pick.mark.map(handle => Grip.handle(handle)) else as_drawn)
     }
   }
 

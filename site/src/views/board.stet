@@ -25,20 +25,20 @@ pub view Board(work: session) {
 
 view FringeLayer(work: session) {
   var surface: Surface? = none
-  var latest = fringe_of(work.shown_panel)
+  var latest = fringe_of(work.drag.shown_panel)
 
   task paint {
-    restart on @surface?.width, work.shown_panel.guides, work.is_sweeping
+    restart on @surface?.width, work.drag.shown_panel.guides, work.drag.is_sweeping
 
     canvas = @surface else return
-    if work.is_sweeping {
-      paint_flat(canvas.wiped(), work.shown_panel)
+    if work.drag.is_sweeping {
+      paint_flat(canvas.wiped(), work.drag.shown_panel)
       return
     }
 
     // An adjustment shows at once. Growing would first bring back the borders from before it.
-    before = replace(edit @latest, fringe_of(work.shown_panel))
-    if work.picked is none and not prefers_stillness() { await grow(canvas, before, @latest) }
+    before = replace(edit @latest, fringe_of(work.drag.shown_panel))
+    if not work.is_adjusting and not prefers_stillness() { await grow(canvas, before, @latest) }
     paint_fringe(canvas.wiped(), @latest)
   }
 
@@ -63,17 +63,17 @@ view MarksLayer(work: session, target: Target) {
   var surface: Surface? = none
 
   // Only the misses have to follow a drag.
-  live judged = if work.aids.has(:misses) { work.shown_panel.guides } else { [] }
+  live judged = if work.choices.aids.has(:misses) { work.drag.shown_panel.guides } else { [] }
 
   task paint {
-    restart on @surface?.width, work.guides.bench.strokes.is_empty(), @judged, work.aids
+    restart on @surface?.width, work.guides.bench.strokes.is_empty(), @judged, work.choices.aids
 
     pen = (@surface else return).wiped()
 
     // While the panel is bare, the design itself shows through.
     if work.guides.bench.strokes.is_empty() { return }
-    if work.aids.has(:misses) { paint_misses(pen, work.shown_panel, target) }
-    if work.aids.has(:outline) { paint_chalk_outline(pen, target) }
+    if work.choices.aids.has(:misses) { paint_misses(pen, work.drag.shown_panel, target) }
+    if work.choices.aids.has(:outline) { paint_chalk_outline(pen, target) }
   }
 
   <Canvas surface={edit @surface} class="marks" aria-hidden="true"/>

@@ -1,7 +1,8 @@
 // The workshop's keyboard shortcuts.
 import widgets/shortcuts { Command }
 import ../rules/paper { Paper }
-import ./session { Aid, session }
+import ./session { session }
+import ./session/choices { Aid }
 
 pub type Shortcut = undo | redo | cancel | remove | larger | smaller | paper(Paper) | toggle(Aid)
 
@@ -40,13 +41,13 @@ pub fn run(work: session, shortcut: Shortcut) {
     :redo => work.redo()
     :cancel => {
       // So the keys can go straight on with a waiting line.
-      if work.picked is not none { Window.focus("panel") }
+      if work.is_adjusting { Window.focus("panel") }
       work.cancel()
     }
     :remove => work.remove_picked()
     :larger => work.make_larger()
     :smaller => work.make_smaller()
     :paper(paper) => work.choose_paper(paper)
-    :toggle(aid) => work.toggle(aid)
+    :toggle(aid) => work.choices.toggle(aid)
   }
 }

@@ -22,14 +22,14 @@ pub helper drawer(work: session) {
 
   // A line that a pointer was drawing waits like any other, and the keys go on from its end.
   task stand_by {
-    run while work.picked is not none
+    run while work.is_adjusting
 
     @pointer = none
     @tip = none
   }
 
   pub fn follow(act: PointerAct) {
-    if work.picked is not none { return }
+    if work.is_adjusting { return }
     match act.phase {
       :down => press(act.event)
       :move => move(act.event)
@@ -41,13 +41,13 @@ pub helper drawer(work: session) {
   fn press(event: PointerEvent) {
     if event.button != 0 or (@pointer else event.id) != event.id { return }
     @pointer = event.id
-    @waiting = work.trace
-    work.pin_corner(pointed_at(event))
+    @waiting = work.line.trace
+    work.line.pin_corner(pointed_at(event))
   }
 
   fn move(event: PointerEvent) {
     @tip = if event.touch { none } else { pointed_at(event) }
-    if @pointer == event.id { work.extend_line(pointed_at(event), event.shift) }
+    if @pointer == event.id { work.line.extend(pointed_at(event), event.shift) }
   }
 
   fn lift(event: PointerEvent) {
@@ -59,21 +59,21 @@ pub helper drawer(work: session) {
   fn interrupt(event: PointerEvent) {
     if @pointer != event.id { return }
     @pointer = none
-    work.restore_line(@waiting)
+    work.line.restore(@waiting)
   }
 
   pub fn lose_pointer() { @tip = none }
 
   // The keys draw in straight runs, from one pinned corner to the next.
   pub fn press_key(event: KeyEvent) {
-    if work.picked is not none or @pointer is not none { return }
+    if work.is_adjusting or @pointer is not none { return }
     if event.ctrl or event.meta or event.alt { return }
-    spot = @tip else work.trace?.end() else center
+    spot = @tip else work.line.trace?.end() else center
     if arrow_move(event) is some(way) {
       @tip = (spot + way).kept_on_panel()
     } else if event.key is " " | "Enter" and not event.repeat {
       @tip = spot
-      work.pin_corner(spot)
+      work.line.pin_corner(spot)
       if event.key == "Enter" { work.finish_line() }
     } else {
       return
@@ -84,7 +84,7 @@ pub helper drawer(work: session) {
 
   // The keys go on from a waiting line's last corner, even if the mouse is resting on the panel.
   pub fn gain_focus() {
-    if not @has_focus and @pointer is none and work.trace is not none { @tip = none }
+    if not @has_focus and @pointer is none and work.line.trace is not none { @tip = none }
     @has_focus = true
   }
 

@@ -54,22 +54,25 @@ pub view DrawingLayer(work: session) {
     on.focus={@drawing.gain_focus()}
     on.blur={blur()}
   >
-    if work.aids.has(:hint) and work.design?.stroke_in(work.shown_paper) is some(stroke) {
+    if work.choices.aids.has(:hint) and work.design?.stroke_in(work.shown_paper) is some(stroke) {
       <g class="hint"><Cord path={stroke_path(stroke)} color={stroke.paper.color}/></g>
     }
     if work.singled_out is some(index)
-        and work.picked != index
+        and work.pick.index != index
         and work.guides.bench.strokes.get(index) is some(stroke) {
       <Cord path={stroke_path(stroke)} color={stroke.paper.color}/>
     }
-    if work.trace is some(trace) {
+    if work.line.trace is some(trace) {
       loose_end = if @drawing.loose_end is some(tip) { [tip].list() } else { [] }
-      <Cord path={svg_path(trace.path + loose_end, work.fold)} color={work.paper.color}/>
+      <Cord
+        path={svg_path(trace.path + loose_end, work.choices.fold)}
+        color={work.choices.paper.color}
+      />
     } else if @drawing.tip is some(tip) and not work.guides.bench.is_full() {
-      <Cord path={svg_path([tip], work.fold)} color={work.paper.color}/>
+      <Cord path={svg_path([tip], work.choices.fold)} color={work.choices.paper.color}/>
     }
-    if work.picked_stroke is some(stroke) {
-      <PickedGuide stroke={work.drag?.stroke else stroke} mark={work.shown_mark}/>
+    if work.drag.shown_stroke is some(stroke) {
+      <PickedGuide stroke={stroke} mark={work.drag.shown_mark}/>
     }
   </svg>
 }

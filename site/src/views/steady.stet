@@ -21,9 +21,9 @@ pub helper steadier(work: session) {
     queue if running
 
     before = buttons_spot()
-    was_adjusting = work.picked is not none
+    was_adjusting = work.is_adjusting
     if direction == :undo { work.undo() } else { work.redo() }
-    if was_adjusting and work.picked is none { @keeps_layout = true }
+    if was_adjusting and not work.is_adjusting { @keeps_layout = true }
     await next_draw()
 
     // If it would have to scroll up past its top, a margin makes up the rest.

@@ -5,7 +5,8 @@ import ../rules/stroke { Fold, Stroke }
 import ../rules/vector { xy }
 import ./double_press { asks_for }
 import ./paths { stroke_path, svg_path }
-import ./session { Aid, session }
+import ./session { session }
+import ./session/choices { Aid }
 import ./steady { steadier }
 
 // Each way of repeating is pictured by what it does to this flick.
@@ -49,9 +50,9 @@ pub view AidPicker(work: session) {
     for aid in Aid.all {
       <button
         class="plain tile"
-        aria-pressed={work.aids.has(aid)}
+        aria-pressed={work.choices.aids.has(aid)}
         data-tip={aid.tip}
-        on.click={work.toggle(aid)}
+        on.click={work.choices.toggle(aid)}
       >
         {aid.label}
       </button>
@@ -91,7 +92,7 @@ pub view GuideList(work: session, steady: steadier) {
 
 view GuideButton(work: session, steady: steadier, index: Size, stroke: Stroke) {
   fn pick() {
-    work.pick(index)
+    work.pick_guide(index)
     steady.release()
 
     // On a small screen the later of these matter more.
@@ -103,7 +104,7 @@ view GuideButton(work: session, steady: steadier, index: Size, stroke: Stroke) {
     class="plain tile"
     class.pale={stroke.paper == :black}
     aria-label="Pick guide {index + 1}, {stroke.paper.label}"
-    aria-pressed={work.picked == index}
+    aria-pressed={work.pick.index == index}
     data-tip="Adjust or remove this guide"
     data-double-press={asks_for([:drop_what_follows])}
     on.pointerenter={work.single_out(index)}

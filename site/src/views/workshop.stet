@@ -42,8 +42,8 @@ pub view Workshop(work: session) {
 
   <main
     class="workshop"
-    class.adjusting={work.picked is not none}
-    class.side-by-side={work.picked is not none or @steady.keeps_layout}
+    class.adjusting={work.is_adjusting}
+    class.side-by-side={work.is_adjusting or @steady.keeps_layout}
     style.margin-left="{@steady.margin.x}px"
     style.margin-top="{@steady.margin.y}px"
     on.keydown={press_key(event)}
@@ -51,7 +51,7 @@ pub view Workshop(work: session) {
     <div class="scroll-room" style.height="{@steady.reach}px"></div>
     <Heading design={work.design} on.help={@shows_help = true}/>
     if work.design is some(design) {
-      <Scoreboard design={design} right={score(work.shown_panel, design.target)}/>
+      <Scoreboard design={design} right={score(work.drag.shown_panel, design.target)}/>
     }
     <Board work={work}/>
     <div class="tools">
@@ -80,18 +80,18 @@ view Prompt(work: session) {
     else free_advice(work.guides.bench)
 
   <div id="prompt" class="prompt" tabindex="-1">
-    if work.picked is not none {
+    if work.is_adjusting {
       <PickedButtons work={work}/>
       <p class="advice-room">{adjusting_advice(none)}</p>
     }
     <p class="advice" role="status">
-      if work.refusal is some(refusal) {
+      if work.pick.refusal is some(refusal) {
         {reason_for(refusal)}
-      } else if work.picked is not none {
-        {adjusting_advice(work.shown_mark)}
-      } else if work.trace is not none and work.guides.bench.is_full() {
+      } else if work.is_adjusting {
+        {adjusting_advice(work.drag.shown_mark)}
+      } else if work.line.trace is not none and work.guides.bench.is_full() {
         "The panel is full. Remove a guide to make room for your line."
-      } else if work.trace?.is_out_of_cord() == true {
+      } else if work.line.trace?.is_out_of_cord() == true {
         "That's the end of the cord, so let go to lay it."
       } else {
         {@next_step}

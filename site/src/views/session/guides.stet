@@ -1,9 +1,9 @@
 // The open panel's guides, kept the same as those that the browser has saved.
-import ../designs/project { Project }
-import ../rules/bench { Bench }
-import ../rules/score { Score }
-import ../rules/stroke { Stroke }
-import ./saved { saved_work }
+import ../../designs/project { Project }
+import ../../rules/bench { Bench }
+import ../../rules/score { Score }
+import ../../rules/stroke { Stroke }
+import ../saved { saved_work }
 
 // The guides change only by a step, or by another tab. Each step that's taken is saved, and nothing
 // else is.
