@@ -1,5 +1,8 @@
 import test_tabs { BrowserTab, css, role }
-import ../helpers { board, cells_for, cells_shown, drag, draw, guides_counted, open_workshop }
+import ../helpers {
+  board, cells_for, cells_shown, drag, draw, guides_counted, hold_and_let_go, open_four_dots,
+  open_picked, open_workshop, picked,
+}
 
 with test_tabs
 
@@ -48,6 +51,29 @@ test "in the middle of a drag, Escape and Undo drop only that line" {
   expect guides_counted(tab) == 0
   tab.press("ctrl+shift+z")
   expect guides_counted(tab) == 1
+}
+
+test "a held Undo goes on taking steps" {
+  set_time_limit(120s)
+  tab = open_four_dots()
+  tab.key_down("ctrl")
+  hold_and_let_go(tab, "z", repeats: 2)
+  expect guides_counted(tab) == 1
+}
+
+test "Escape puts a guide down, even with Shift" {
+  tab = open_picked(:gold)
+  tab.press(each("escape", "shift+escape"))
+  expect picked(tab) is none
+}
+
+test "the help lists each shortcut once, and the aids only if there's a design" {
+  (panel, tools) =
+    each(("1", "Outline, Misses, Hint, Red, Gold, Aqua, Blue"), ("free", "Gold, Orange"))
+  tab = open_workshop(address: "/?panel={panel}")
+  tab.click("How to play")
+  listed = tab.texts(css(".help dt")).join(", ")
+  expect listed.starts_with("Undo, Redo, Drop or put down, Remove, Larger, Smaller, {tools}")
 }
 
 test "the help gives the judges' marks, and Escape closes it" {

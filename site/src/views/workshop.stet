@@ -1,9 +1,7 @@
 // The screen where a panel is made.
-import browser
 import icons { Icon }
 import router
-import widgets/shortcuts
-import ./commands { commands_for, other_keys, run }
+import ./commands { keyboard }
 import ./help { Help }
 import ../designs/design { Design, last_number }
 import ../rules/advice { adjusting_advice, advice, free_advice, reason_for }
@@ -18,27 +16,8 @@ import ./tools { AidPicker, FoldPicker, GuideList, PaperPicker, Tool }
 
 pub view Workshop(work: session) {
   var shows_help = false
-  var listener = shortcuts.Listener()
-  live commands = commands_for(work)
+  live keys = keyboard(work, @shows_help)
   live steady = steadier(work)
-
-  // A tooltip that's showing would keep Escape from the shortcuts. One that's held counts once, or
-  // it would go on to drop a waiting line.
-  task hear_escape {
-    window.on_keydown(
-      event => if event.key == "Escape" and not event.repeat and not @shows_help {
-        run(work, :cancel)
-      },
-      capture: true,
-    )
-    await until false
-  }
-
-  fn press_key(event: KeyEvent) {
-    shortcut = @listener.press(event, @commands + other_keys) else return
-    if shortcut == :cancel or (event.repeat and shortcut is :larger | :smaller) { return }
-    run(work, shortcut)
-  }
 
   <main
     class="workshop"
@@ -46,7 +25,7 @@ pub view Workshop(work: session) {
     class.side-by-side={work.is_adjusting or @steady.keeps_layout}
     style.margin-left="{@steady.margin.x}px"
     style.margin-top="{@steady.margin.y}px"
-    on.keydown={press_key(event)}
+    on.keydown={@keys.press_key(event)}
   >
     <div class="scroll-room" style.height="{@steady.reach}px"></div>
     <Heading design={work.design} on.help={@shows_help = true}/>
@@ -69,7 +48,7 @@ pub view Workshop(work: session) {
       </button>
     </div>
     if @shows_help {
-      <Help commands={@commands} on.close={@shows_help = false}/>
+      <Help commands={@keys.listed} on.close={@shows_help = false}/>
     }
   </main>
 }
