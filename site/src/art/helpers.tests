@@ -44,8 +44,8 @@ fn is_flat(pixels: [TestColor], cell: Cell) -> Bool {
 }
 
 // Looks at the middle of every cell. None may be bare, and each must show its own paper, unless
-// it's within a cell of a cord. Strands can overhang a border, but nine in ten cells there must be
-// right.
+// it's within a cell of a cord. Strands can overhang a border, so `most_overhung` is the share of
+// the cells along borders that may be wrong.
 pub fn expect_fringe(panel: Panel, color_at: fn(F64, F64) -> TestColor, most_overhung: F64 = 0.03) {
   pixels = List.filled_by(10_000, cell => color_at(F64(cell % 100) + 0.5, F64(cell / 100) + 0.5))
   var wrong = List<(Int, Int)>(), bordering = 0, overhung = 0

@@ -5,6 +5,8 @@ import ./geometry { cell_count }
 import ./panel { Panel }
 import ./paper { Paper }
 import ./score { Target, is_right }
+import ./stroke { most_points }
+import ./trace { Trace, cord_length }
 
 const full_advice =
   "That's all of your guides. Press one's picture to adjust it, or join the parade."
@@ -34,6 +36,16 @@ pub fn advice(bench: Bench, target: Target) -> Text {
   "{paper.label} is missing from {count.with_noun("cell", "cells")}. Colors meet halfway between their guides. Press one's picture to adjust it."
 }
 
+// An unfinished line needs advice only if something is in its way.
+pub fn line_advice(bench: Bench, line: Trace) -> Text? {
+  if bench.is_full() {
+    return "The panel is full. Remove a guide to make room for your line."
+  }
+
+  if line.is_out_of_cord() { return "That's the end of the cord, so let go to lay it." }
+  none
+}
+
 // `mark` is the handle that the arrows would move.
 pub fn adjusting_advice(mark: Handle?) -> Text {
   match mark {
@@ -44,10 +56,13 @@ pub fn adjusting_advice(mark: Handle?) -> Text {
   }
 }
 
-pub table reason_for(refusal: Refusal) -> Str {
-  :too_many_corners => "A guide can have only 120 corners, so there's no room for another."
-  :too_long         => "A guide can be only 500 cells long, so this one can't stretch that far."
-  :off_panel        => "This guide can't be any larger, or a corner would leave the panel."
+pub fn reason_for(refusal: Refusal) -> Text {
+  match refusal {
+    :too_many_corners =>
+      "A guide can have only {most_points} corners, so there's no room for another."
+    :too_long => "A guide can be only {cord_length.to_fixed(0)} cells long, so this one can't stretch that far."
+    :off_panel => "This guide can't be any larger, or a corner would leave the panel."
+  }
 }
 
 // The paper that's wanted in the most wrong cells, and how many those are.

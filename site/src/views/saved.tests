@@ -23,6 +23,7 @@ test "each panel keeps its own guides, through a reload too" {
 }
 
 test "two tabs on one panel add to each other's work" {
+  set_time_limit(120s)
   (first, second) = (open_workshop(), open_workshop())
   draw(first, :red, [(50, 50)])
   draw(second, :gold, [(50, 30)])

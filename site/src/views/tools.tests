@@ -47,7 +47,7 @@ test "holding Shift pulls the line straight" {
   expect tab.attribute(css(".cord"), "d") == "M10.0,10.0 30.0,90.0h0"
 }
 
-test "a guide can be picked out, removed and brought back" {
+test "a guide can be singled out, removed and brought back" {
   tab = open_workshop()
   draw_two_uprights(tab)
   tab.hover("Pick guide 1, Aqua")
@@ -93,7 +93,7 @@ test "removing a guide from the middle keeps the others in order" {
   expect tab.is_visible("Pick guide 1, Aqua") and tab.is_visible("Pick guide 2, Blue")
 }
 
-test "the keys can pick out a guide before it's removed" {
+test "the keys can single out a guide before it's removed" {
   tab = open_workshop()
   draw_two_uprights(tab)
   tab.hover("Gold")
@@ -106,7 +106,7 @@ test "the keys can pick out a guide before it's removed" {
   expect tab.count(css(".cord")) == 0
 }
 
-// The page's words, with any tooltip, and the cord that's picked out on the board.
+// The page's words, with any tooltip, and the cord that's singled out on the board.
 fn revealed(tab: BrowserTab) -> (Text, Text?) {
   wait(1s)
   (tab.screen(), if tab.count(css(".cord")) > 0 { tab.attribute(css(".cord"), "d") } else { none })

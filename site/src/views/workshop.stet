@@ -4,7 +4,7 @@ import router
 import ./commands { keyboard }
 import ./help { Help }
 import ../designs/design { Design, last_number }
-import ../rules/advice { adjusting_advice, advice, free_advice, reason_for }
+import ../rules/advice { adjusting_advice, advice, free_advice, line_advice, reason_for }
 import ../rules/score { score }
 import ./board { Board }
 import ./double_press { asks_for }
@@ -68,10 +68,9 @@ view Prompt(work: session) {
         {reason_for(refusal)}
       } else if work.is_adjusting {
         {adjusting_advice(work.drag.shown_mark)}
-      } else if work.line.trace is not none and work.guides.bench.is_full() {
-        "The panel is full. Remove a guide to make room for your line."
-      } else if work.line.trace?.is_out_of_cord() == true {
-        "That's the end of the cord, so let go to lay it."
+      } else if work.line.trace is some(line)
+          and line_advice(work.guides.bench, line) is some(text) {
+        {text}
       } else {
         {@next_step}
       }
