@@ -1,8 +1,39 @@
-import test_tabs { css, wait }
-import ./helpers { board, cells_for, cells_shown, drag, draw, open_workshop, paper_shown }
+import test_tabs { BrowserTab, css, wait }
+import ./helpers {
+  board, cells_for, cells_shown, drag, draw, open_workshop, paper_shown, papers_laid, press_often,
+  scoring,
+}
 import ./rules/paper { Paper }
 
 with test_tabs
+
+test "the README's first game plays as it says" {
+  set_time_limit(120s)
+  tab = open_workshop(address: "/")
+  tab.set_reduced_motion(true)
+  tab.click("Start fringing")
+  tab.hover(css("h1"))
+  while not tab.is_focused(board()) { tab.press("tab") }
+  tab.press("enter")
+  expect cells_shown(tab) == scoring(158)
+  lay(tab, "2", [[("up", 6)], [("up", 14)]])
+  expect cells_shown(tab) == scoring(2527)
+  lay(tab, "3", [[("right", 4), ("up", 4)], [("right", 4), ("down", 14)], [("right", 14)]])
+  expect cells_shown(tab) == scoring(7920)
+  lay(tab, "4", [[("left", 7), ("up", 9)]])
+  expect cells_shown(tab) == scoring(9607) and papers_laid(tab) == ["Red", "Gold", "Aqua", "Blue"]
+  tab.click("Join the parade")
+  expect tab.texts(css("h1, .percent")) == ["Best on Bay Street", "96.07%"]
+}
+
+// Each corner is given by the arrows that lead to it from the last.
+fn lay(tab: BrowserTab, paper_key: Str, corners: List<List<(Text, Int)>>) {
+  tab.press(paper_key)
+  for index, arrows in corners {
+    for (arrow, times) in arrows { press_often(tab, arrow, times) }
+    tab.press(if index + 1 < corners.size { "space" } else { "enter" })
+  }
+}
 
 test "a new panel is bare, and its design is shown beside it" {
   tab = open_workshop()

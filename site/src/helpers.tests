@@ -45,6 +45,10 @@ pub fn draw(tab: BrowserTab, paper: Paper, path: [(F64, F64)]) {
   drag_and_let_go(tab, path)
 }
 
+pub fn press_often(tab: BrowserTab, key: Str, times: Int) {
+  for _ in 0..times { tab.press(key) }
+}
+
 // Presses a key until it has repeated so many times, without letting go.
 pub fn hold(tab: BrowserTab, key: Str, repeats: Int) {
   tab.key_down(key)
@@ -59,7 +63,7 @@ pub fn hold_and_let_go(tab: BrowserTab, key: Str, repeats: Int) {
 // Pins corners at (50, 50) and (50, 30) with the keys, and leaves the line waiting.
 pub fn begin_line(tab: BrowserTab) {
   tab.press_in(board(), "space")
-  for _ in 0..10 { tab.press("up") }
+  press_often(tab, "up", 10)
   tab.press("space")
 }
 

@@ -1,14 +1,10 @@
 import test_tabs { BrowserTab, css, role }
 import ../helpers {
   board, cells_for, cells_shown, drag, draw, guides_counted, hold_and_let_go, open_four_dots,
-  open_picked, open_workshop, picked,
+  open_picked, open_workshop, picked, press_often,
 }
 
 with test_tabs
-
-fn press_often(tab: BrowserTab, key: Str, times: Int) {
-  for _ in 0..times { tab.press(key) }
-}
 
 test "shortcuts work before anything has the focus" {
   tab = open_workshop()
